@@ -1,0 +1,11 @@
+// What a member of the team may do. Each role includes those with a lower rank.
+import json { Json }
+
+// The rank is what's saved with an account, so don't change one.
+pub table Role | rank: Int {
+  analyst      | 0  // reads everything, and asks for outlooks
+  contributor  | 1  // uploads runs, and deletes their own
+  admin        | 2  // manages models and members, and deletes any run
+}
+
+pub Role is Json

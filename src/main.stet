@@ -4,6 +4,7 @@
 import cores
 import settings
 import system
+import server/attachments
 import server/auth
 import server/config
 import server/http
@@ -12,11 +13,13 @@ import server/saved_state
 import ./accounts
 import ./models
 import ./roles { Role }
-import ./state { database }
+import ./runs
+import ./state { database, max_runs }
 
 fn add_routes(edit router: http.Router<Text>) {
   accounts.add_routes(edit router)
   models.add_routes(edit router)
+  runs.add_routes(edit router)
   router.health("/healthz", () => true)
 }
 
@@ -37,9 +40,11 @@ fn main() {
     logged_params: ["id", "name"],
   }
 
+  quotas = attachments.Options { max_bytes_per_owner: 1 << 40, max_files_per_owner: max_runs }
+
   // Check the settings first, since opening the data may upgrade it, and that can't be undone.
   http_config.validate(host)
-  with saved_state.Store = database.open() {
+  with saved_state.Store = database.open(saved_state.Options { files: quotas }) {
     members.add_admin_from_env("ADMIN_NAME", "ADMIN_PASSWORD", database, Role.admin.rank)
     cores.each(config.core_count(port), _ => {
       http.serve(

@@ -1,7 +1,9 @@
 // These tests run the real server on a simulated network, disk and clock.
+import codec
 import json
+import sha256
 import tasks
-import server/scenarios { Reply, TestClient, anonymous, as_user, kill, start }
+import server/scenarios { Reply, TestClient, anonymous, as_user, kill, power_loss, start, wait }
 
 fn with_server(scenario: fn()) {
   scenarios.run(main, settings: ["ADMIN_NAME=boss", "ADMIN_PASSWORD=boss password"], scenario)
@@ -25,6 +27,22 @@ fn new_member(admin: TestClient, name: Str, role: Role) -> TestClient {
 fn set_limit(client: TestClient, model: Str, limit: Int) -> Reply {
   client.put("/models/{model}", "\{\"run_limit\":{limit}}")
 }
+
+// `labels` is written as for `samples.labels`.
+fn upload(client: TestClient, labels: Str, contents: [u8]) -> Reply {
+  [model, version, day, first, last] = labels.words().list() else panic("a run has five labels")
+  query = "model={model}&version={version}&start={day}&first_month={first}&last_month={last}"
+  client.call_with_bytes("POST", "/runs?{query}", contents)
+}
+
+// Returns the admin, who has registered the model CFS with a limit of 2.
+fn admin_with_model() -> TestClient {
+  admin = log_in("boss")
+  expect set_limit(admin, "CFS", 2).status() == 201
+  admin
+}
+
+const january_run = "CFS v2 2027-01-05 2027-01 2027-09"
 
 test "an admin registers a model, which survives a crash" with scenarios {
   with_server(() => {
@@ -87,5 +105,61 @@ test "an admin is left, even when two remove each other at once" with scenarios 
     })
 
     expect statuses.count(status => status == 204) == 1
+  })
+}
+
+test "a download is the file that was uploaded, even after a power failure" with scenarios {
+  with_server(() => {
+    admin = admin_with_model()
+    (ann, bo) = (new_member(admin, "ann", :analyst), new_member(admin, "bo", :contributor))
+    contents = List.filled_by(100_000, i => u8(i % 256))
+    expect upload(ann, january_run, contents).status() == 403
+    run = upload(bo, january_run, contents)
+    expect run.status() == 201 and run.int_at("size") == 100_000
+    expect run.text_at("sha256") == codec.hex(sha256.sha256(contents))
+
+    power_loss()
+    start([])
+    expect ann.get(run.text_at("download")).bytes() == contents
+    expect anonymous().get(run.text_at("download")).status() == 401
+    expect ann.get("/runs/unknown/file").status() == 404
+  })
+}
+
+test "an upload with impossible labels or no contents is refused" with scenarios {
+  with_server(() => {
+    admin = admin_with_model()
+    for (labels, status, code) in [
+      ("cfs v2 2027-01-05 2027-01 2027-09", 409, "unknown_model"),
+      ("CFS v2 1899-12-31 2027-01 2027-09", 400, "start_too_early"),
+      ("CFS v2 2027-03-02 2027-03 2027-09", 400, "start_in_future"),
+      ("CFS v2 2027-01-05 2027-09 2027-08", 400, "months_reversed"),
+      ("CFS v2 2027-01-05 2026-12 2027-09", 400, "months_before_start"),
+    ] {
+      reply = upload(admin, labels, "rain")
+      expect reply.status() == status and reply.text_at("error") == code
+    }
+
+    expect upload(admin, "CFS v2 2027-02-29 2027-03 2027-09", "rain").status() == 400
+    expect upload(admin, "CFS .. 2027-01-05 2027-01 2027-09", "rain").status() == 400
+    expect upload(admin, january_run, "").text_at("error") == "empty_file"
+
+    // These are just inside the limits. It's 1 March, and after 10:00 UTC it's the 2nd somewhere.
+    expect upload(admin, "CFS v2 1900-01-01 1900-01 1900-01", "rain").status() == 201
+    wait(1h)
+    expect upload(admin, "CFS v2 2027-03-02 2027-03 2027-09", "rain").status() == 201
+  })
+}
+
+test "when two contributors upload the same run at once, one is told that it exists"
+    with scenarios {
+  with_server(() => {
+    admin = admin_with_model()
+    clients = [admin, new_member(admin, "bo", :contributor)]
+    replies =
+      simulate(only: [], () => tasks.map_index(2, i => upload(clients[i], january_run, "file {i}")))
+    winner = replies.find_where(reply => reply.status() == 201) else panic("neither was saved")
+    expect replies[1 - winner].text_at("error") == "duplicate_run"
+    expect admin.get(replies[winner].text_at("download")).body == "file {winner}"
   })
 }

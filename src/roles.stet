@@ -1,5 +1,6 @@
 // What a member of the team may do. Each role includes those with a lower rank.
 import json { Json }
+import server/verbs
 
 // The rank is what's saved with an account, so don't change one.
 pub table Role | rank: Int {
@@ -9,3 +10,8 @@ pub table Role | rank: Int {
 }
 
 pub Role is Json
+
+// A route's caller who is a contributor or an admin. A route for admins takes `http.Staff`.
+pub type Contributor = verbs.HasRole<Text, 1>
+
+expect Role.contributor.rank == 1

@@ -1,6 +1,9 @@
 // The stored data, and the rules that every change to it has to pass.
+import time { Date }
+import server/attachments
 import server/saved_state { Tx }
 import server/store
+import ./labels { Labels }
 import ./roles { Role }
 
 // The most forecasts that a model may contribute to one outlook. 0 leaves the model out.
@@ -8,19 +11,43 @@ pub type RunLimit = Int where 0 <= it <= 100
 
 pub data Model { run_limit: RunLimit }
 
+// One run's file. `contributor` is a member's id.
+pub data Upload { labels: Labels, file: attachments.File, contributor: Text, uploaded_at: Moment }
+
+// A run is known by its model, version and start date. If it could be stored twice, it would count
+// twice in an outlook.
+pub data UploadIndexes { identity: store.Index<(Text, Text, Date)> }
+
+pub UploadIndexes is store.Indexes<Text, Upload> {
+  fn add_keys(edit self, _id: Text, upload: Upload) {
+    @identity.add_unique(identity(upload.labels))
+  }
+}
+
+pub fn identity(labels: Labels) -> (Text, Text, Date) {
+  (labels.model, labels.version, labels.start)
+}
+
 // The whole team may read every row, so none is `Private`.
-pub type State { pub models: store.Table<Text, Model> = store.Table() }
+pub type State {
+  pub models: store.Table<Text, Model> = store.Table(),  // by name
+  // by the run's id
+  pub uploads: store.Table<Text, Upload, store.InMemory, UploadIndexes> = store.Table(),
+}
+
 pub State is store.Tables
 
 pub const database = saved_state.Database<State>.new()
 
 const max_models = 100
+pub const max_runs = 100_000
 
 pub State is saved_state.Stored {
   keeps_members = true
+  keeps_files = true
 
   fn rules(before: State, after: State, edit tx: Tx) {
-    State { models } = after  // A new table won't compile until it's listed here.
+    State { models, uploads } = after  // A new table won't compile until it's listed here.
 
     is_admin = tx.role >= Role.admin.rank
     tx.guard_rule(
@@ -32,6 +59,26 @@ pub State is saved_state.Stored {
       "there are at most 100 models",
       models.size() <= max_models,
       message: "There are too many models.",
+    )
+
+    is_allowed = uploads.all_changes(before.uploads, (_, was, now) => match (was, now) {
+      (none, some(added)) => tx.role >= Role.contributor.rank and added.contributor == tx.user_id
+      _ => false
+    })
+
+    tx.guard_rule("a run is added by its contributor, and is never edited", is_allowed)
+
+    has_model = uploads.all_new_values(
+      before.uploads,
+      upload => upload.labels.model,
+      name => models.has(name),
+    )
+    tx.guard_rule("a run's model is registered", has_model)
+
+    tx.guard_rule(
+      "there are at most 100,000 runs",
+      uploads.size() <= max_runs,
+      message: "There are too many runs.",
     )
   }
 }

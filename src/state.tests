@@ -1,10 +1,13 @@
 // These tests break each rule in `State.rules` on purpose. The routes never do, so nothing else
 // would notice if a rule were weakened or removed.
+import ./samples
 
-// Returns whether the rules let this member make the edit, starting from a State with one model.
+// Returns whether the rules let this member make the edit, starting from a State with one model
+// and one of Ann's runs.
 fn is_allowed(member: Str, role: Role, make_edit: fn(edit State)) -> Bool {
   var before = State {}
   add_model(edit before, "CFS")
+  add_run(edit before, "1", "CFS", "ann")
   var after = copy before, tx = saved_state.fake_tx(member, Moment.epoch(), role: role.rank)
   make_edit(edit after)
   saved_state.run_rules(before, after, edit tx)
@@ -12,6 +15,16 @@ fn is_allowed(member: Str, role: Role, make_edit: fn(edit State)) -> Bool {
 }
 
 fn add_model(edit state: State, name: Str) { state.models.put(name, Model { run_limit: 1 }) }
+
+fn add_run(edit state: State, id: Str, model: Str, contributor: Str) {
+  labels = samples.labels("{model} v{id} 2027-01-01 2027-01 2027-06")
+  state.uploads.put(id, Upload {
+    labels,
+    file: attachments.fake_file(),
+    contributor,
+    uploaded_at: Moment.epoch(),
+  })
+}
 
 test "only an admin changes a model" {
   role = each(Role.all)
@@ -23,4 +36,18 @@ test "only an admin changes a model" {
 test "there are at most 100 models" {
   expect is_allowed("ann", :admin, state => for i in 1..100 { add_model(edit state, "m{i}") })
   expect not is_allowed("ann", :admin, state => for i in 1..101 { add_model(edit state, "m{i}") })
+}
+
+test "a run is added by its contributor, and is never edited" {
+  role = each(Role.all)
+  expect is_allowed("ann", role, state => add_run(edit state, "2", "CFS", "ann"))
+    == (role is not :analyst)
+  expect not is_allowed("bo", role, state => add_run(edit state, "2", "CFS", "ann"))
+  expect not is_allowed("ann", role, state => {
+    _ = state.uploads.update("1", upload => { upload.labels.version = "other" })
+  })
+}
+
+test "a run's model is registered" {
+  expect not is_allowed("ann", :admin, state => add_run(edit state, "2", "BAM", "ann"))
 }

@@ -1,0 +1,101 @@
+// The routes for model runs and their files.
+import error
+import json { Json }
+import time { Date, YearMonth }
+import server/attachments
+import server/http { Request, SignedIn }
+import server/rules
+import server/verbs { Verbs }
+import ./labels { Labels }
+import ./roles { Contributor }
+import ./state { database, identity, State, Upload }
+
+const max_file_bytes = 16 << 30
+
+pub fn add_routes(edit router: http.Router<Text>) {
+  router.stream("GET /runs/:id/file", download)
+  router.with(http.Options { max_body: max_file_bytes, stream_body: true }, group => {
+    group.write_stream("POST /runs", receive)
+  })
+}
+
+pub data RunResponse is Json {
+  id: Text,
+  model: Text,
+  version: Text,
+  start: Date,
+  first_month: YearMonth,
+  last_month: YearMonth,
+  size: Int,
+  sha256: Text,
+  contributor: Text,
+  uploaded_at: Moment,
+  download: Text,
+}
+
+pub fn describe(id: Str, upload: Upload) -> RunResponse {
+  Labels { model, version, start, first_month, last_month } = upload.labels
+  RunResponse {
+    id,
+    model,
+    version,
+    start,
+    first_month,
+    last_month,
+    size: upload.file.blob.size,
+    sha256: upload.file.sha256,
+    contributor: upload.contributor,
+    uploaded_at: upload.uploaded_at,
+    download: "/runs/{id}/file",
+  }
+}
+
+fn check_new_run(state: State, labels: Labels, now: Moment) {
+  labels.validate(now)
+  if not state.models.has(labels.model) {
+    fail error.conflict("An admin has to register this model first.", code: "unknown_model")
+  }
+
+  if state.uploads.count_by(it => it.identity, identity(labels)) > 0 {
+    fail error.conflict("A run with this model, version and start exists.", code: "duplicate_run")
+  }
+}
+
+// The labels are in the query string, and the body is the file.
+fn receive(contributor: Contributor, edit out: http.Stream, request: Request, labels: Labels) {
+  attachments.receive(
+    request,
+    rules.caller(contributor.caller),
+    database.upload_folder(),
+    max_file_bytes,
+    edit out,
+    database,
+    // This runs before the body is read, and again in the change that saves the run.
+    (state, tx) => {
+      check_new_run(state, labels, tx.now)
+      tx.user_id
+    },
+    (state, tx, file) => {
+      error.check(file.blob.size > 0, "The file is empty.", code: "empty_file")
+      id = tx.new_id()
+      upload = Upload { labels, file, contributor: tx.user_id, uploaded_at: tx.now }
+      state.uploads.insert(id, upload)
+      http.json_of(201, describe(id, upload))
+    },
+  )
+}
+
+fn download(_: SignedIn<Text>, edit out: http.Stream, request: Request, id: Str) {
+  Upload { labels, file, .. } = error.found(database.state().uploads.get(id))
+
+  // The id keeps names apart where the labels don't, as for "a_b" with "c" and "a" with "b_c".
+  name = "{labels.model}_{labels.version}_{labels.start}_{id}"
+  attachments.send(
+    request,
+    database.upload_folder(),
+    file,
+    "application/octet-stream",
+    name,
+    edit out,
+  )
+}

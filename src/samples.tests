@@ -1,0 +1,17 @@
+// Helpers that write test data briefly.
+import time { Date, YearMonth }
+import ./labels { Labels }
+
+pub fn month(text: Str) -> YearMonth { YearMonth.parse(text) else panic("that isn't a month") }
+
+// Reads a model, a version, a start date and two months, as in "CFS v2 2027-01-05 2027-01 2027-09".
+pub fn labels(text: Str) -> Labels {
+  [model, version, start, first, last] = text.words().list() else panic("a run has five labels")
+  Labels {
+    model,
+    version,
+    start: Date.parse(start) else panic("that isn't a date"),
+    first_month: month(first),
+    last_month: month(last),
+  }
+}

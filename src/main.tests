@@ -163,3 +163,86 @@ test "when two contributors upload the same run at once, one is told that it exi
     expect admin.get(replies[winner].text_at("download")).body == "file {winner}"
   })
 }
+
+test "runs are listed in pages, for all models or one" with scenarios {
+  with_server(() => {
+    admin = admin_with_model()
+    expect set_limit(admin, "CFS2", 1).status() == 201
+    expect admin.get("/models").json_at("models.1") == `{"name":"CFS2","run_limit":1}`
+    for labels in [
+      "CFS2 v1 2027-01-01 2027-01 2027-09",
+      january_run,
+      "CFS v2 2026-01-05 2026-01 2026-09",
+    ] {
+      expect upload(admin, labels, "rain").status() == 201
+    }
+
+    expect admin.get("/runs").int_at("runs.size") == 3
+    first = admin.get("/runs?model=CFS&limit=1")
+    second = admin.get("/runs?model=CFS&limit=1&from={first.text_at("next")}")
+    expect first.text_at("runs.0.start") == "2026-01-05"
+    expect second.text_at("runs.0.start") == "2027-01-05" and second.json_at("next") == "null"
+    expect admin.get("/runs/{first.text_at("runs.0.id")}").body == first.json_at("runs.0")
+  })
+}
+
+test "a run outlasts its contributor, and only they or an admin can delete it" with scenarios {
+  with_server(() => {
+    admin = admin_with_model()
+    (ann, bo) = (new_member(admin, "ann", :contributor), new_member(admin, "bo", :contributor))
+    wrong = upload(ann, january_run, "wrong")
+    expect bo.delete("/runs/{wrong.text_at("id")}").status() == 403
+    expect ann.delete("/runs/{wrong.text_at("id")}").status() == 204
+
+    right = upload(ann, january_run, "right")
+    expect admin.delete("/members/{right.text_at("contributor")}").status() == 204
+    expect bo.get(wrong.text_at("download")).status() == 404
+    expect bo.get(right.text_at("download")).body == "right"
+
+    expect admin.delete("/models/CFS").text_at("error") == "has_runs"
+    expect admin.delete("/runs/{right.text_at("id")}").status() == 204
+    expect bo.delete("/models/CFS").status() == 403
+    expect admin.delete("/models/CFS").status() == 204
+  })
+}
+
+test "when a model is deleted during an upload, only one of the two succeeds" with scenarios {
+  with_server(() => {
+    admin = admin_with_model()
+    statuses = simulate(only: [], () => tasks.map_index(2, i => {
+      if i == 0 {
+        upload(admin, january_run, "rain").status()
+      } else {
+        admin.delete("/models/CFS").status()
+      }
+    }))
+
+    expect statuses == [201, 409] or statuses == [409, 204]
+  })
+}
+
+fn upload_once(client: TestClient, i: Int) -> Reply {
+  keyed = client.with_header("idempotency-key", "key-{i}")
+  upload(keyed, "CFS v{i} 2027-01-05 2027-01 2027-09", "file {i}")
+}
+
+// This runs many times, each with a different crash, power loss or disk fault inside `simulate`.
+test "whatever fails, an acknowledged upload is kept and a retry doesn't save it twice"
+    with scenarios {
+  with_server(() => {
+    admin = admin_with_model()
+    replies = simulate(() => tasks.map_index(2, i => upload_once(admin, i)))
+    for i, reply in replies {
+      if reply.end is :status(201) {
+        expect admin.get(reply.text_at("download")).body == "file {i}"
+      }
+    }
+
+    for i in 0..2 {
+      retry = upload_once(admin, i)
+      expect retry.status() == 201 and admin.get(retry.text_at("download")).body == "file {i}"
+    }
+
+    expect admin.get("/runs").int_at("runs.size") == 2
+  })
+}

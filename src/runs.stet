@@ -3,16 +3,19 @@ import error
 import json { Json }
 import time { Date, YearMonth }
 import server/attachments
-import server/http { Request, SignedIn }
+import server/http { Request, Response, SignedIn }
 import server/rules
 import server/verbs { Verbs }
-import ./labels { Labels }
-import ./roles { Contributor }
+import ./labels { Labels, Name }
+import ./roles { Contributor, Role }
 import ./state { database, identity, State, Upload }
 
 const max_file_bytes = 16 << 30
 
 pub fn add_routes(edit router: http.Router<Text>) {
+  router.read("GET /runs", list)
+  router.read("GET /runs/:id", show)
+  router.write("DELETE /runs/:id", delete)
   router.stream("GET /runs/:id/file", download)
   router.with(http.Options { max_body: max_file_bytes, stream_body: true }, group => {
     group.write_stream("POST /runs", receive)
@@ -98,4 +101,37 @@ fn download(_: SignedIn<Text>, edit out: http.Stream, request: Request, id: Str)
     name,
     edit out,
   )
+}
+
+type PageSize = Int where 1 <= it <= 1_000
+data Wanted is http.Query { model: Name?, from: Text = "", limit: PageSize = 100 }
+
+data RunsResponse { runs: List<RunResponse>, next: Text? }
+RunsResponse is Json { writes_null = true }
+
+// Lists runs by model, version and start date.
+fn list(_: SignedIn<Text>, request: Request, wanted: Wanted) -> RunsResponse {
+  database.read(request, state => {
+    var rows = state.uploads.all_by(it => it.identity)
+    if wanted.model is some(model) { rows = rows.under(model) }
+    page = rows.page(wanted.from, wanted.limit, (id, upload) => describe(id, upload))
+    RunsResponse { runs: page.items, next: page.next }
+  })
+}
+
+fn show(_: SignedIn<Text>, id: Str) -> RunResponse {
+  describe(id, error.found(database.state().uploads.get(id)))
+}
+
+// A run that's uploaded again gets a new id, so an old link never leads to a different file.
+fn delete(contributor: Contributor, request: Request, id: Str) -> Response {
+  database.write(request, contributor.caller, (state, tx) => {
+    upload = error.found(state.uploads.get(id))
+    if upload.contributor != tx.user_id and tx.role < Role.admin.rank {
+      fail error.forbidden("Only its contributor or an admin can delete a run.", code: "not_yours")
+    }
+
+    state.uploads.remove(id)
+    http.empty(204)
+  })
 }

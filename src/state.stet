@@ -37,6 +37,10 @@ pub type State {
 
 pub State is store.Tables
 
+pub fn State.has_runs(self, model: Str) -> Bool {
+  @uploads.all_by(it => it.identity).under(model).count() > 0
+}
+
 pub const database = saved_state.Database<State>.new()
 
 const max_models = 100
@@ -61,19 +65,28 @@ pub State is saved_state.Stored {
       message: "There are too many models.",
     )
 
+    is_contributor = tx.role >= Role.contributor.rank
     is_allowed = uploads.all_changes(before.uploads, (_, was, now) => match (was, now) {
-      (none, some(added)) => tx.role >= Role.contributor.rank and added.contributor == tx.user_id
+      (none, some(added)) => is_contributor and added.contributor == tx.user_id
+      (some(removed), none) => is_admin or (is_contributor and removed.contributor == tx.user_id)
       _ => false
     })
 
-    tx.guard_rule("a run is added by its contributor, and is never edited", is_allowed)
+    tx.guard_rule(
+      "a run is added by its contributor, deleted by them or an admin, and never edited",
+      is_allowed,
+    )
 
     has_model = uploads.all_new_values(
       before.uploads,
       upload => upload.labels.model,
       name => models.has(name),
     )
-    tx.guard_rule("a run's model is registered", has_model)
+    leaves_no_runs = models.all_changes(
+      before.models,
+      (name, _, _) => models.has(name) or not after.has_runs(name),
+    )
+    tx.guard_rule("a run's model is registered", has_model and leaves_no_runs)
 
     tx.guard_rule(
       "there are at most 100,000 runs",

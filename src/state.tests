@@ -48,6 +48,13 @@ test "a run is added by its contributor, and is never edited" {
   })
 }
 
+test "a run is deleted by its contributor or an admin" {
+  (member, role) = (each("ann", "bo"), each(Role.all))
+  may_delete = role is :admin or (role is :contributor and member == "ann")
+  expect is_allowed(member, role, state => state.uploads.remove("1")) == may_delete
+}
+
 test "a run's model is registered" {
+  expect not is_allowed("ann", :admin, state => state.models.remove("CFS"))
   expect not is_allowed("ann", :admin, state => add_run(edit state, "2", "BAM", "ann"))
 }

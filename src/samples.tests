@@ -1,6 +1,8 @@
 // Helpers that write test data briefly.
 import time { Date, YearMonth }
+import ./archive { Run, RunDetails }
 import ./labels { Labels }
+import ./season { Season, season_of }
 
 pub fn month(text: Str) -> YearMonth { YearMonth.parse(text) else panic("that isn't a month") }
 
@@ -14,4 +16,11 @@ pub fn labels(text: Str) -> Labels {
     first_month: month(first),
     last_month: month(last),
   }
+}
+
+// The run's id is its text.
+pub fn run(text: Str) -> Run { Frozen.of(RunDetails { id: text, labels: labels(text) }) }
+
+pub fn season(first: Str, last: Str) -> Season {
+  season_of(month(first), month(last)) else panic("that isn't a season")
 }

@@ -1,0 +1,65 @@
+// The runs that an outlook is chosen from, and which of them is a forecast's hindcast for a year.
+import ./labels { Labels }
+import ./season { covers_whole_season, Season }
+
+pub data RunDetails { id: Text, labels: Labels }
+
+// One hindcast may be paired with many forecasts, so runs are shared and not copied.
+pub type Run = Frozen<RunDetails>
+
+// A model, a version, and the year and month of a start date.
+type StartKey = (Text, Text, Int, Int)
+
+fn start_key(run: Run, years_earlier: Int = 0) -> StartKey {
+  Labels { model, version, start, .. } = run.labels
+  (model, version, start.year - years_earlier, start.month)
+}
+
+pub type Archive {
+  pub readonly season: Season,
+  pub readonly runs: List<Run>,
+  by_start: Map<StartKey, List<Run>>,
+}
+  claim every run in @runs {
+    @by_start.get(start_key(run)) is some(group) and group.has(run)
+  }
+  claim every key, group in @by_start {
+    every run in group { @runs.has(run) and start_key(run) == key }
+  }
+
+pub fn Archive.new(season: Season, take runs: List<Run>) -> Archive {
+  claim result.season == season and result.runs == runs
+
+  by_start = runs.group_by(run => start_key(run))
+  Archive { season, runs, by_start }
+}
+
+// A hindcast starts in the same calendar month as its forecast, and just as far ahead of its own
+// year's season.
+pub spec fn is_hindcast(run: Labels, forecast: Labels, season: Season, year: Int) -> Bool {
+  run.model == forecast.model
+    and run.version == forecast.version
+    and run.start.month == forecast.start.month
+    and year - run.start.year == season.first_month.year - forecast.start.year
+    and year < season.first_month.year
+    and covers_whole_season(run, season, year)
+}
+
+// Returns the forecast's hindcast for `year`. Among several, it's the one that starts on the
+// nearest day of the month, and then the earlier one.
+pub fn Archive.hindcast(self, forecast: Run, year: Int) -> Run? {
+  claim if result is some(found) {
+    @runs.has(found) and is_hindcast(found.labels, forecast.labels, @season, year)
+  }
+
+  claim if result is none {
+    every run in @runs { not is_hindcast(run.labels, forecast.labels, @season, year) }
+  }
+
+  if year >= @season.year() { return none }
+  same_month = try @by_start.get(start_key(forecast, years_earlier: @season.year() - year))
+  day = Int(forecast.labels.start.day)
+  same_month
+    .filter(run => @season.is_covered(run.labels, year))
+    .min_by(run => ((day - run.labels.start.day).abs(), run.labels.start.day))
+}

@@ -1,0 +1,50 @@
+// The months that an outlook is for, and which runs cover them.
+import time { YearMonth }
+import ./labels { Labels }
+
+// A season has 1 to 12 months, so that the same season in another year never overlaps it.
+pub data Season { first_month: YearMonth, last_month: YearMonth }
+  where 0 <= month_number(last_month) - month_number(first_month) < 12
+
+fn month_number(month: YearMonth) -> Int { Int(month.year) * 12 + month.month }
+
+pub fn season_of(first_month: YearMonth, last_month: YearMonth) -> Season? {
+  if 0 <= month_number(last_month) - month_number(first_month) < 12 {
+    Season { first_month, last_month }
+  } else {
+    none
+  }
+}
+
+// A season that crosses New Year belongs to the year in which it begins.
+pub fn Season.year(self) -> Int { @first_month.year }
+
+// Returns whether the run covers every day of this season as it falls in `year`. A run that starts
+// in the middle of a month misses part of it, even if that month is on its label.
+pub fn Season.is_covered(self, run: Labels, year: Int) -> Bool {
+  claim result == covers_whole_season(run, self, year)
+
+  shift = 12 * (year - @year())
+  (first, last) = (month_number(@first_month) + shift, month_number(@last_month) + shift)
+  start = month_number(run.start.year_month())
+  starts_in_time = start < first or (start == first and run.start.day == 1)
+  starts_in_time and month_number(run.first_month) <= first and last <= month_number(run.last_month)
+}
+
+// The same rule, stated a calendar month at a time.
+pub spec fn covers_whole_season(run: Labels, season: Season, year: Int) -> Bool {
+  (first, last) = (season.first_month.month, season.last_month.month)
+  if first <= last {
+    every month in first..=last { covers_month(run, year, month) }
+  } else {
+    (every month in first..=12 { covers_month(run, year, month) })
+      and (every month in 1..=last { covers_month(run, year + 1, month) })
+  }
+}
+
+spec fn covers_month(run: Labels, year: Int, month: Int) -> Bool {
+  Labels { start, first_month, last_month, .. } = run
+  (Int(start.year), Int(start.month), Int(start.day)) <= (year, month, 1)
+    and (Int(first_month.year), Int(first_month.month)) <= (year, month)
+    and (year, month) <= (Int(last_month.year), Int(last_month.month))
+}

@@ -1,6 +1,6 @@
 // Helpers that write test data briefly.
 import time { Date, YearMonth }
-import ./archive { Run, RunDetails }
+import ./archive { Archive, Run, RunDetails }
 import ./labels { Labels }
 import ./season { Season, season_of }
 
@@ -24,3 +24,16 @@ pub fn run(text: Str) -> Run { Frozen.of(RunDetails { id: text, labels: labels(t
 pub fn season(first: Str, last: Str) -> Season {
   season_of(month(first), month(last)) else panic("that isn't a season")
 }
+
+// Returns a run that starts on `day`, as in "01-05", of each year, and covers January to June.
+pub fn yearly(model_and_version: Str, day: Str, years: [Int]) -> List<Run> {
+  years.map(year => run("{model_and_version} {year}-{day} {year}-01 {year}-06"))
+}
+
+// Returns an archive for February to April 2027.
+pub fn autumn_archive(groups: [List<Run>]) -> Archive {
+  Archive(season("2027-02", "2027-04"), groups.flat_map(runs => copy runs))
+}
+
+// Returns a run's version and start, as in "v2 2027-01-05".
+pub fn name(run: Run) -> Text { "{run.labels.version} {run.labels.start}" }

@@ -12,6 +12,7 @@ import server/members
 import server/saved_state
 import ./accounts
 import ./models
+import ./outlook_route
 import ./roles { Role }
 import ./runs
 import ./state { database, max_runs }
@@ -20,6 +21,7 @@ fn add_routes(edit router: http.Router<Text>) {
   accounts.add_routes(edit router)
   models.add_routes(edit router)
   runs.add_routes(edit router)
+  outlook_route.add_routes(edit router)
   router.health("/healthz", () => true)
 }
 

@@ -246,3 +246,82 @@ test "whatever fails, an acknowledged upload is kept and a retry doesn't save it
     expect admin.get("/runs").int_at("runs.size") == 2
   })
 }
+
+// Uploads a run that starts on `day` of each year and covers January to June. Each file holds its
+// own model, version and start.
+fn upload_yearly(client: TestClient, model_and_version: Str, day: Str, years: [Int]) {
+  for year in years {
+    name = "{model_and_version} {year}-{day}"
+    expect upload(client, "{name} {year}-01 {year}-06", name).status() == 201
+  }
+}
+
+const autumn = "/outlook?first_month=2027-02&last_month=2027-04"
+
+test "an analyst names a season, and downloads each of its files once" with scenarios {
+  with_server(() => {
+    admin = admin_with_model()
+    expect set_limit(admin, "BAM", 1).status() == 201
+    upload_yearly(admin, "BAM 1.2", "01-01", [2001, 2002, 2003, 2027])
+    upload_yearly(admin, "CFS v2", "01-06", [2002, 2003, 2004, 2027])
+    upload_yearly(admin, "CFS v2", "01-11", [2027])
+    upload_yearly(admin, "CFS v2", "01-01", [2027])
+    upload_yearly(admin, "CFS v3", "01-21", [2027])
+
+    ann = new_member(admin, "ann", :analyst)
+    reply = ann.get("{autumn}&min_years=2")
+    expect reply.json_at("years") == "[2002,2003]"
+    expect reply.text_at("models.1.name") == "CFS" and reply.int_at("models.1.forecasts.size") == 2
+    expect reply.text_at("models.1.forecasts.0.start") == "2027-01-11"
+    expect reply.int_at("models.1.forecasts.0.hindcasts.1.year") == 2003
+    expect reply.text_at("models.1.forecasts.0.hindcasts.1.start") == "2003-01-06"
+    expect ann.get("/runs/{reply.text_at("models.1.forecasts.0.hindcasts.1.id")}/file").body
+      == "CFS v2 2003-01-06"
+
+    files = List.filled_by(
+      reply.int_at("downloads.size"),
+      i => ann.get(reply.text_at("downloads.{i}.download")).body,
+    )
+    expect files == [
+      "BAM 1.2 2027-01-01",
+      "BAM 1.2 2002-01-01",
+      "BAM 1.2 2003-01-01",
+      "CFS v2 2027-01-11",
+      "CFS v2 2002-01-06",
+      "CFS v2 2003-01-06",
+      "CFS v2 2027-01-06",
+    ]
+
+    expect set_limit(admin, "BAM", 0).status() == 200
+    expect ann.get("{autumn}&min_years=2").json_at("years") == "[2002,2003,2004]"
+    expect ann.get("{autumn}&min_years=1&from_year=2003&to_year=2003").json_at("years") == "[2003]"
+  })
+}
+
+test "an outlook needs ten years unless the analyst says otherwise" with scenarios {
+  with_server(() => {
+    admin = admin_with_model()
+    upload_yearly(admin, "CFS v2", "01-06", List.filled_by(10, i => 2018 + i))
+    expect admin.get(autumn).json_at("downloads") == "[]"
+    upload_yearly(admin, "CFS v2", "01-06", [1991])
+    expect admin.get(autumn).int_at("years.size") == 10
+  })
+}
+
+test "an impossible season or range of years is refused" with scenarios {
+  with_server(() => {
+    admin = log_in("boss")
+    expect anonymous().get(autumn).status() == 401
+    expect admin.get(autumn).json_at("models") == "[]"
+    for path in [
+      "/outlook?first_month=2027-02",
+      "/outlook?first_month=2027-02&last_month=2027-13",
+      "/outlook?first_month=2027-02&last_month=2027-01",
+      "/outlook?first_month=2027-02&last_month=2028-02",
+      "{autumn}&min_years=0",
+      "{autumn}&from_year=2002&to_year=2001",
+    ] {
+      expect admin.get(path).status() == 400
+    }
+  })
+}

@@ -115,3 +115,14 @@ pub spec fn misses_nothing(
     }
   }
 }
+
+// Returns the id of each forecast and hindcast, once each, since forecasts may share a hindcast.
+pub fn run_ids(pairings: [Pairing]) -> Set<Text> {
+  var ids = Set<Text>()
+  for pairing in pairings {
+    ids.add(pairing.forecast.id)
+    for hindcast in pairing.hindcasts { ids.add(hindcast.id) }
+  }
+
+  ids
+}

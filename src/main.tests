@@ -292,6 +292,14 @@ test "an analyst names a season, and downloads each of its files once" with scen
       "CFS v2 2027-01-06",
     ]
 
+    excluded = List.filled_by(reply.int_at("models.1.excluded.size"), i => {
+      "{reply.text_at("models.1.excluded.{i}.start")} {reply.text_at("models.1.excluded.{i}.reason")}"
+    })
+
+    expect excluded
+      == ["2004-01-06 year_not_used", "2027-01-01 over_limit", "2027-01-21 missing_hindcasts"]
+    expect reply.json_at("models.1.excluded.2.missing_years") == "[2002,2003]"
+
     expect set_limit(admin, "BAM", 0).status() == 200
     expect ann.get("{autumn}&min_years=2").json_at("years") == "[2002,2003,2004]"
     expect ann.get("{autumn}&min_years=1&from_year=2003&to_year=2003").json_at("years") == "[2003]"

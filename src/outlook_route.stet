@@ -5,6 +5,7 @@ import time { Date, YearMonth }
 import server/http { Request, Response, SignedIn }
 import server/verbs { Verbs }
 import ./archive { Archive, RunDetails }
+import ./exclusions { Exclusion, exclusions_from, Reason }
 import ./labels { earliest_year }
 import ./outlook { assemble, Contribution }
 import ./pairing { Pairing, run_ids }
@@ -31,9 +32,24 @@ data OutlookResponse is Json {
   downloads: List<RunResponse>,
 }
 
-data ModelResponse { name: Text, run_limit: Int, forecasts: List<ForecastResponse> }
+data ModelResponse {
+  name: Text,
+  run_limit: Int,
+  forecasts: List<ForecastResponse>,
+  excluded: List<ExclusionResponse>,
+}
+
 data ForecastResponse { id: Text, version: Text, start: Date, hindcasts: List<HindcastResponse> }
 data HindcastResponse { year: Int, id: Text, start: Date }
+
+data ExclusionResponse {
+  id: Text,
+  version: Text,
+  start: Date,
+  reason: Reason,
+  message: Text,
+  missing_years: List<Int>?,
+}
 
 fn show(_: SignedIn<Text>, request: Request, query: OutlookQuery) -> Response {
   OutlookQuery { first_month, last_month, min_years, from_year, to_year } = query
@@ -55,21 +71,23 @@ fn respond(state: State, season: Season, wanted: YearsWanted) -> OutlookResponse
     .map(row => Frozen.of(RunDetails { id: row.key(), labels: row.value().labels }))
   limits =
     state.models.all().map(row => ModelLimit { model: row.key(), run_limit: row.value().run_limit })
-  outlook = assemble(Archive(season, all_runs), limits, wanted)
+  archive = Archive(season, all_runs)
+  outlook = assemble(archive, limits, wanted)
   OutlookResponse {
     first_month: season.first_month,
     last_month: season.last_month,
     years: outlook.years,
-    models: outlook.contributions.map(part => describe_model(part, outlook.years)),
+    models: outlook.contributions.map(part => describe_model(archive, part, outlook.years)),
     downloads: outlook.contributions.flat_map(part => downloads(state, part)),
   }
 }
 
-fn describe_model(part: Contribution, years: [Int]) -> ModelResponse {
+fn describe_model(archive: Archive, part: Contribution, years: [Int]) -> ModelResponse {
   ModelResponse {
     name: part.model,
     run_limit: part.run_limit,
     forecasts: part.pairings.map(pairing => describe_forecast(pairing, years)),
+    excluded: exclusions_from(archive, part, years).map(describe_exclusion),
   }
 }
 
@@ -82,6 +100,18 @@ fn describe_forecast(pairing: Pairing, years: [Int]) -> ForecastResponse {
     hindcasts: List.filled_by(years.size, i => {
       HindcastResponse { year: years[i], id: hindcasts[i].id, start: hindcasts[i].labels.start }
     }),
+  }
+}
+
+fn describe_exclusion(exclusion: Exclusion) -> ExclusionResponse {
+  Exclusion { run, reason, missing_years } = exclusion
+  ExclusionResponse {
+    id: run.id,
+    version: run.labels.version,
+    start: run.labels.start,
+    reason,
+    message: reason.message,
+    missing_years: if reason is :missing_hindcasts { missing_years } else { none },
   }
 }
 

@@ -116,8 +116,16 @@ pub spec fn misses_nothing(
   }
 }
 
+pub spec fn uses_run(pairings: [Pairing], id: Str) -> Bool {
+  any pairing in pairings {
+    pairing.forecast.id == id or any hindcast in pairing.hindcasts { hindcast.id == id }
+  }
+}
+
 // Returns the id of each forecast and hindcast, once each, since forecasts may share a hindcast.
 pub fn run_ids(pairings: [Pairing]) -> Set<Text> {
+  claim every id: Text { result.has(id) == uses_run(pairings, id) }
+
   var ids = Set<Text>()
   for pairing in pairings {
     ids.add(pairing.forecast.id)

@@ -19,6 +19,9 @@ pub fn season_of(first_month: YearMonth, last_month: YearMonth) -> Season? {
 // A season that crosses New Year belongs to the year in which it begins.
 pub fn Season.year(self) -> Int { @first_month.year }
 
+// Returns how many calendar years before this season's the forecast starts.
+pub fn Season.lead(self, forecast: Labels) -> Int { @year() - forecast.start.year }
+
 // Returns whether the run covers every day of this season as it falls in `year`. A run that starts
 // in the middle of a month misses part of it, even if that month is on its label.
 pub fn Season.is_covered(self, run: Labels, year: Int) -> Bool {
@@ -31,7 +34,14 @@ pub fn Season.is_covered(self, run: Labels, year: Int) -> Bool {
   starts_in_time and month_number(run.first_month) <= first and last <= month_number(run.last_month)
 }
 
-// The same rule, stated a calendar month at a time.
+// Returns whether the run covers this season in any earlier year.
+pub fn Season.is_covered_earlier(self, run: Labels) -> Bool {
+  // If it covers the season at all, it covers the first one that begins during the run.
+  first_year = Int(run.first_month.year)
+  [first_year, first_year + 1].any(year => year < @year() and @is_covered(run, year))
+}
+
+// What `is_covered` means, stated a calendar month at a time.
 pub spec fn covers_whole_season(run: Labels, season: Season, year: Int) -> Bool {
   (first, last) = (season.first_month.month, season.last_month.month)
   if first <= last {

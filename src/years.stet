@@ -59,7 +59,7 @@ fn candidates_in(archive: Archive, limits: [ModelLimit], wanted: YearsWanted) ->
 }
 
 fn years_with_hindcasts(archive: Archive, forecast: Run, wanted: YearsWanted) -> List<Int> {
-  lead = archive.season.year() - forecast.labels.start.year
+  lead = archive.season.lead(forecast.labels)
   var years = List<Int>()
   for start_year in earliest_year..Int(forecast.labels.start.year) {
     year = start_year + lead

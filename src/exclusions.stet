@@ -1,0 +1,77 @@
+// Says why each run that isn't in an outlook was left out.
+import json { Json }
+import ./archive { Archive, Run }
+import ./outlook { Contribution }
+import ./pairing { is_newer, run_ids, uses_run }
+
+pub table Reason        | message: Str {
+  does_not_cover_season | "It doesn't cover the whole season in a year for which it could be used."
+
+  // These are for a forecast, which is a run that covers the season in the outlook's year.
+  over_limit            | "The model's limit leaves no room for it after its newer forecasts."
+  too_few_years         | "It has hindcasts for fewer of the wanted years than min_years."
+  missing_hindcasts     | "It lacks a hindcast of its version and starting month for some of the years."
+
+  // These are for a run that covers the season in an earlier year.
+  no_forecast           | "No forecast of its model was selected."
+  other_version         | "No selected forecast has its version."
+  other_start_month     | "No selected forecast of its version starts in the same month."
+  year_not_used         | "Its year isn't one of the outlook's years."
+  nearer_hindcast       | "Another hindcast for its year starts nearer the forecast's day, or as near and earlier."
+}
+
+pub Reason is Json
+
+// `missing_years` is empty unless the reason is `missing_hindcasts`.
+pub data Exclusion { run: Run, reason: Reason, missing_years: List<Int> = [] }
+
+// Returns each of the model's runs that it doesn't contribute, in the archive's order.
+pub fn exclusions_from(archive: Archive, part: Contribution, years: [Int]) -> List<Exclusion> {
+  claim every run in archive.runs {
+    if run.labels.model == part.model {
+      uses_run(part.pairings, run.id) or any exclusion in result { exclusion.run == run }
+    }
+  }
+
+  claim every exclusion in result { not uses_run(part.pairings, exclusion.run.id) }
+
+  used = run_ids(part.pairings)
+  left_out = archive.runs.filter(run => run.labels.model == part.model and not used.has(run.id))
+  left_out.map(run => {
+    if archive.season.is_covered(run.labels, archive.season.year()) {
+      exclude_forecast(archive, part, years, run)
+    } else {
+      Exclusion { run, reason: why_not_hindcast(archive, part, years, run) }
+    }
+  })
+}
+
+// The limit comes first, so that nobody uploads hindcasts for a forecast that they wouldn't help.
+fn exclude_forecast(archive: Archive, part: Contribution, years: [Int], run: Run) -> Exclusion {
+  if part.pairings.count(pairing => is_newer(pairing.forecast, run)) == part.run_limit {
+    return Exclusion { run, reason: :over_limit }
+  }
+
+  if years.is_empty() { return Exclusion { run, reason: :too_few_years } }
+  missing_years = years.filter(year => archive.hindcast(run, year) is none)
+  Exclusion { run, reason: :missing_hindcasts, missing_years }
+}
+
+fn why_not_hindcast(archive: Archive, part: Contribution, years: [Int], run: Run) -> Reason {
+  (season, labels) = (archive.season, run.labels)
+  if not season.is_covered_earlier(labels) { return :does_not_cover_season }
+  if part.pairings.is_empty() { return :no_forecast }
+
+  forecasts = part.pairings.map(pairing => pairing.forecast)
+  same_version = forecasts.filter(forecast => forecast.labels.version == labels.version)
+  if same_version.is_empty() { return :other_version }
+
+  same_month = same_version.filter(forecast => forecast.labels.start.month == labels.start.month)
+  if same_month.is_empty() { return :other_start_month }
+
+  own_years = same_month
+    .map(forecast => labels.start.year + season.lead(forecast.labels))
+    .filter(year => year < season.year() and season.is_covered(labels, year))
+  if own_years.is_empty() { return :does_not_cover_season }
+  if own_years.any(year => years.has(year)) { :nearer_hindcast } else { :year_not_used }
+}

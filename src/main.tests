@@ -3,6 +3,8 @@ import codec
 import json
 import sha256
 import tasks
+import server/access_test { Customer }
+import server/request_search
 import server/scenarios { Reply, TestClient, anonymous, as_user, kill, power_loss, start, wait }
 
 fn with_server(scenario: fn()) {
@@ -332,4 +334,37 @@ test "an impossible season or range of years is refused" with scenarios {
       expect admin.get(path).status() == 400
     }
   })
+}
+
+// The whole server is one team, so each "customer" is just some more of its members.
+fn set_up_team(name: Str) -> Customer {
+  admin = log_in("boss")
+  analyst = new_member(admin, "{name}-analyst", :analyst)
+  contributor = new_member(admin, "{name}-contributor", :contributor)
+  expect set_limit(admin, name, 1).status() == 201
+  expect set_limit(admin, "{name}-unused", 1).status() == 201
+  upload_yearly(contributor, "{name} v1", "01-05", [2001, 2027])
+  expect analyst.get("{autumn}&min_years=1").status() == 200
+  change =
+    json.object().put("old_password", "{name}-spare password").put("new_password", "only mine now")
+  expect new_member(admin, "{name}-spare", :analyst).put("/me/password", change.finish()).status()
+    == 200
+  Customer {
+    people: [admin, contributor, analyst],
+    refused: [
+      (contributor, "POST PUT DELETE /* except /login /logout /me/password /runs/*"),
+      (analyst, "POST PUT DELETE /* except /login /logout /me/password"),
+    ],
+  }
+}
+
+// These two find each route by themselves, including any that's added later.
+test "each route refuses strangers, and members whose role is too low" with scenarios {
+  set_time_limit(5m)
+  access_test.run(with_server, set_up_team, [:shared("/*")])
+}
+
+test "no sequence of requests breaks a rule or gets a 500" (seed: request_search.Seed)
+    with scenarios {
+  request_search.run(with_server, seed, set_up_team)
 }

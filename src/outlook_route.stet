@@ -14,7 +14,11 @@ import ./season { Season, season_of }
 import ./state { database, State }
 import ./years { ModelLimit, Year, YearCount, YearsWanted }
 
-pub fn add_routes(edit router: http.Router<Text>) { router.read("GET /outlook", show) }
+pub fn add_routes(edit router: http.Router<Text>) {
+  // The largest outlook has over a million pairs: 100 forecasts from each of 100 models, with a
+  // hindcast for every year since 1900.
+  router.with(http.Options { memory: 1 << 30 }, group => group.read("GET /outlook", show))
+}
 
 data OutlookQuery is http.Query {
   first_month: YearMonth,

@@ -8,7 +8,7 @@ import server/rules
 import server/verbs { Verbs }
 import ./labels { Labels, Name }
 import ./roles { Contributor, Role }
-import ./state { database, identity, State, Upload }
+import ./state { database, identity, max_runs, State, Upload }
 
 const max_file_bytes = 16 << 30
 
@@ -61,6 +61,10 @@ fn check_new_run(state: State, labels: Labels, now: Moment) {
 
   if state.uploads.count_by(it => it.identity, identity(labels)) > 0 {
     fail error.conflict("A run with this model, version and start exists.", code: "duplicate_run")
+  }
+
+  if state.uploads.size() >= max_runs {
+    fail error.conflict("There are too many runs.", code: "too_many_runs")
   }
 }
 

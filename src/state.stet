@@ -88,10 +88,6 @@ pub State is saved_state.Stored {
     )
     tx.guard_rule("a run's model is registered", has_model and leaves_no_runs)
 
-    tx.guard_rule(
-      "there are at most 100,000 runs",
-      uploads.size() <= max_runs,
-      message: "There are too many runs.",
-    )
+    tx.guard_rule("there are at most 100,000 runs", uploads.size() <= max_runs)
   }
 }

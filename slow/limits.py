@@ -1,0 +1,108 @@
+#!/usr/bin/env python3
+"""Runs the built server at its limits: the largest file, and the largest outlook.
+
+Usage: slow/limits.py PROGRAM. It takes a few minutes, and needs 17 GiB of temporary disk space.
+"""
+import hashlib
+import http.client
+import json
+import os
+import socket
+import subprocess
+import sys
+import tempfile
+import time
+from concurrent.futures import ThreadPoolExecutor
+
+MAX_FILE_BYTES = 16 << 30
+MODELS = [f"m{number}" for number in range(100)]
+UPLOAD = "/runs?model={}&version=v1&start={}&first_month={}&last_month={}"
+
+
+class Client:
+    def __init__(self, port):
+        self.port, self.headers = port, {"content-type": "application/json"}
+        session = self.call("POST", "/login", '{"name":"boss","password":"a long password"}')
+        self.headers["authorization"] = "Bearer " + session["token"]
+
+    def connect(self):
+        return http.client.HTTPConnection("127.0.0.1", self.port, timeout=300)
+
+    def open(self, method, path, body=None, status=200, size=None, connection=None):
+        connection = connection or self.connect()
+        length = {"content-length": str(size)} if size else {}
+        connection.request(method, path, body, self.headers | length)
+        response = connection.getresponse()
+        assert response.status == status, (path, response.status, response.read())
+        return response
+
+    def call(self, *args, **options):
+        return json.load(self.open(*args, **options))
+
+
+def check_largest_file(client):
+    path = UPLOAD.format("m0", "2020-01-01", "2020-01", "2020-06")
+    client.open("POST", path, status=413, size=MAX_FILE_BYTES + 1)
+
+    chunk = os.urandom(1 << 20)
+    chunks = (chunk for _ in range(MAX_FILE_BYTES // len(chunk)))
+    run = client.call("POST", path, chunks, status=201, size=MAX_FILE_BYTES)
+    assert run["size"] == MAX_FILE_BYTES
+
+    response, digest = client.open("GET", run["download"]), hashlib.sha256()
+    while received := response.read(len(chunk)):
+        assert received == chunk
+        digest.update(received)
+    assert digest.hexdigest() == run["sha256"]
+    client.open("DELETE", f"/runs/{run['id']}", status=204)
+
+
+def upload_thousand_runs(client, model):
+    """Uploads 120 forecasts, and hindcasts for each year since 1900 with some to spare."""
+    starts = [(2026, day) for day in range(1, 31)]
+    starts += [(year, 1) for year in range(1900, 2026)] + [(year, 15) for year in range(1932, 2026)]
+    connection = client.connect()
+    for month in range(5, 9):
+        for year, day in starts:
+            first_month = f"{year}-{month:02}"
+            path = UPLOAD.format(model, f"{first_month}-{day:02}", first_month, f"{year + 1}-06")
+            client.call("POST", path, b"rain", status=201, connection=connection)
+
+
+def check_largest_outlook(client):
+    with ThreadPoolExecutor(16) as pool:
+        list(pool.map(lambda model: upload_thousand_runs(client, model), MODELS))
+    one_more = UPLOAD.format("m0", "2020-01-01", "2020-01", "2020-06")
+    assert client.call("POST", one_more, b"rain", status=409)["error"] == "too_many_runs"
+
+    outlook = client.call("GET", "/outlook?first_month=2027-02&last_month=2027-04")
+    assert outlook["years"] == list(range(1901, 2027))
+    assert [len(model["forecasts"]) for model in outlook["models"]] == [100] * 100
+    excluded = sum(len(model["excluded"]) for model in outlook["models"])
+    assert len(outlook["downloads"]) + excluded == 100_000
+
+
+def main(program):
+    with socket.create_server(("127.0.0.1", 0)) as probe:
+        port = probe.getsockname()[1]
+    with tempfile.TemporaryDirectory() as folder:
+        settings = {"PORT": str(port), "DATA": f"{folder}/data"}
+        settings |= {"ADMIN_NAME": "boss", "ADMIN_PASSWORD": "a long password"}
+        server = subprocess.Popen(
+            [program], env=os.environ | settings, stdout=subprocess.PIPE, stderr=subprocess.DEVNULL
+        )
+        try:
+            assert server.stdout.readline(), "the server didn't start"
+            client = Client(port)
+            for model in MODELS:
+                client.call("PUT", f"/models/{model}", '{"run_limit":100}', status=201)
+            for check in [check_largest_file, check_largest_outlook]:
+                began = time.monotonic()
+                check(client)
+                print(f"{check.__name__} passed in {time.monotonic() - began:.0f} s")
+        finally:
+            server.terminate()
+            server.wait()
+
+
+main(sys.argv[1])

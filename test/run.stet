@@ -1,0 +1,59 @@
+// A short check of the built server, with real sockets and files: a large upload survives a kill,
+// and comes back through an outlook. slow/limits.py tries the largest sizes.
+import exec
+import json { Json }
+import settings
+import web
+
+data Session is Json { token: Text }
+data Download is Json { id: Text }
+data Outlook is Json { years: List<Int>, downloads: List<Download> }
+
+const large_file_bytes = 64 << 20
+
+// Starts the server, and waits until it says that it's ready.
+fn start() -> exec.Child {
+  program = settings.program("PROGRAM") else panic("PROGRAM isn't set")
+  options = exec.Start {
+    env: [
+      exec.Variable { name: "ADMIN_NAME", value: "boss" },
+      exec.Variable { name: "ADMIN_PASSWORD", value: "a long password" },
+    ],
+    output: :pipe,
+    error: :inherit,
+    overrides: exec.any_environment(),
+  }
+
+  :started(server) = exec.start(program, options) else panic("the server didn't start")
+  if Exec.stream(server, :output)?.next() is none { panic("the server didn't start") }
+  server
+}
+
+fn upload(api: web.Client, year: Int, contents: [u8]) {
+  _ = api.post(
+    "/runs?model=CFS&version=v2&start={year}-01-05&first_month={year}-01&last_month={year}-09",
+    :bytes("application/octet-stream", contents),
+  )
+}
+
+fn main() {
+  url = settings.url("URL") else panic("URL isn't set")
+  var api = web.Client { site: web.site(url) }, server = start()
+  session = api.post_json<Session>("/login", `{"name":"boss","password":"a long password"}`)
+  api.auth = web.bearer_from_secret(copy session.token, url)
+  _ = api.request("/models/CFS", web.Request { method: "PUT", body: :json(`{"run_limit":1}`) })
+
+  forecast = List.filled_by(large_file_bytes, i => u8(i % 251))
+  upload(api, 2025, forecast)
+  for year in 1991..=2020 { upload(api, year, "hindcast for {year}") }
+
+  _ = exec.stop(server, :kill, 0s)
+  server = start()
+  outlook = api.get_json<Outlook>("/outlook?first_month=2025-02&last_month=2025-04")
+  if outlook.years.size != 30 or outlook.downloads.size != 31 { panic("a run is lost") }
+
+  file =
+    api.request("/runs/{outlook.downloads[0].id}/file", web.Request { max_body: large_file_bytes })
+  if file.body != forecast { panic("the forecast's file has changed") }
+  if exec.stop(server, :term, 10s) is not :exited(0) { panic("the server didn't stop cleanly") }
+}

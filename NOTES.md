@@ -23,3 +23,25 @@
 6. A download is exactly the file that was uploaded under those labels, and an upload that was
    acknowledged is kept until its contributor or an admin deletes it.
 7. Only the team sees anything, only contributors and admins upload, and only admins set limits.
+
+## Other rules
+- A season has 1 to 12 months. One that crosses New Year belongs to the year in which it begins.
+- An outlook isn't saved. It's worked out from the runs and limits of that moment, even for a season
+  in the past, so keep the reply to have a record of it.
+- An outlook with no usable forecast is a 200 with no downloads, and still gives its reasons.
+- Each forecast is judged alone, so a model may contribute forecasts of two versions. If they start
+  on the same day, the later upload counts as the newer.
+- A run that's over a year long may be both a forecast and another forecast's hindcast. If it's
+  selected as either, it isn't listed as excluded.
+- A limit of 0 leaves a model out, and its hindcasts then have no effect on the years.
+- A model, a version and a start date name one run, and a second upload gets 409. So ensemble
+  members that start on one day go in one file. To correct a run, delete it and upload it again,
+  which gives it a new id.
+- A model has to be registered before its runs are uploaded. Models and versions are compared
+  exactly, including case. Each has 1 to 64 ASCII letters, digits, dots, hyphens or underscores, and
+  begins with a letter or a digit.
+- An upload is refused if its file is empty, it starts before 1900 or on a date that no time zone has
+  reached, or its months begin before the month of its start.
+- A removed member's runs stay. An admin may remove anyone but themselves. To change a role or
+  replace a forgotten password, remove the member and add them again, after which only an admin can
+  delete their earlier runs.

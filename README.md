@@ -1,4 +1,101 @@
 # Rainfall forecast file sets
 
-An HTTP service that assembles a seasonal outlook's input files from staggered model runs. SPEC.md
-describes it, and NOTES.md has its rules.
+An HTTP service that assembles a seasonal outlook's input files from staggered model runs.
+Contributors upload labeled files. An analyst names a season, and gets each model's newest usable
+forecasts, their hindcasts for one shared set of years, and a reason for every run that's left out.
+
+## Running it
+
+    stet build
+    ADMIN_NAME=boss ADMIN_PASSWORD='a long password' tmp/main
+
+It listens on `HOST` and `PORT` (127.0.0.1:8080), and keeps everything in the folder `DATA` (data).
+The two admin settings add the first member, and are only needed once. In another shell:
+
+    api=127.0.0.1:8080
+    token=$(curl -s $api/login --json '{"name":"boss","password":"a long password"}' |
+      sed 's/.*"token":"\([^"]*\)".*/\1/')
+    auth="Authorization: Bearer $token"
+
+    curl -H "$auth" -X PUT $api/models/CFS --json '{"run_limit":2}'
+    for year in 2023 2024 2025 2026; do
+      echo "rain in $year" | curl -H "$auth" -X POST -T - \
+        "$api/runs?model=CFS&version=v2&start=$year-01-06&first_month=$year-01&last_month=$year-09"
+    done
+    curl -H "$auth" "$api/outlook?first_month=2026-02&last_month=2026-04&min_years=2&from_year=2024"
+
+That selects the 2026 run with the hindcasts for 2024 and 2025, and excludes 2023 as
+`year_not_used`. To fetch a file, `GET` its `download` path. To upload a real one, use `-T FILE`.
+
+## Routes
+Each role may also do what those before it may: `analyst`, `contributor`, `admin`. An error is
+`{"error": code, "message": text}`. A write that repeats an `idempotency-key` header is done once.
+
+| Route | Who | What |
+|-|-|-|
+| `GET /outlook?first_month&last_month` | analyst | The season's files. It also takes `min_years` (10), `from_year` and `to_year` |
+| `POST /runs?model&version&start&first_month&last_month` | contributor | Stores the body as a run's file |
+| `GET /runs` | analyst | A page of runs. It takes `model`, `limit` (100), and the last page's `next` as `from` |
+| `GET /runs/:id`, `GET /runs/:id/file` | analyst | A run's labels, size and SHA-256, or its file |
+| `DELETE /runs/:id` | its contributor, or an admin | Deletes a run |
+| `GET /models`, `GET /members` | analyst | Lists them |
+| `PUT /models/:name` | admin | Registers or changes a model: `{"run_limit"}` |
+| `DELETE /models/:name` | admin | Deletes a model that has no runs |
+| `POST /members`, `DELETE /members/:id` | admin | Adds a member, `{"name", "password", "role"}`, or removes one |
+| `POST /login` | anyone | `{"name", "password"}` gets a bearer `token` |
+| `POST /logout`, `PUT /me/password` | analyst | The second takes `{"old_password", "new_password"}` |
+| `GET /healthz` | anyone | Whether the server is ready |
+
+It holds up to 100 models, with limits of up to 100 forecasts, and 100,000 runs. A file may have
+16 GiB, and one member's files 1 TiB. At those limits an outlook takes 1 to 10 seconds and a few
+hundred MB of memory.
+
+## How an outlook is chosen
+1. A **forecast** is a run that covers every day of the season, so it starts by the first day.
+2. Its **hindcast** for an earlier year has the same model, version and starting month, starts as
+   many months ahead of that year's season, and covers it. If there are several, the one that starts
+   on the nearest day of the month is used, and then the earlier one.
+3. The **years** are all those, from `from_year` through `to_year`, that every selected forecast has
+   a hindcast for. There have to be `min_years` of them. If the newest forecasts share too few, some
+   give way: the service tries starting from each model's years, and keeps the try that includes the
+   most models. That isn't a full search. To insist on a period, give its two ends, and its length as
+   `min_years`.
+4. Each model contributes its newest forecasts that have all those years, up to its `run_limit`.
+
+The reply has `years`, `downloads` with each selected file once, and `models`. Each model has its
+`forecasts` with their `hindcasts`, and its other runs under `excluded`, each with a `reason`:
+
+| Reason | The run |
+|-|-|
+| `does_not_cover_season` | Doesn't cover the whole season in a year for which it could be used |
+| `over_limit` | Is a forecast, but newer ones fill the model's limit |
+| `too_few_years` | Is a forecast, but neither it nor any other has hindcasts for `min_years` years |
+| `missing_hindcasts` | Is a forecast that lacks hindcasts for its `missing_years` |
+| `no_forecast` | Is from an earlier year, and no forecast of its model was selected |
+| `other_version`, `other_start_month` | Is from an earlier year, and no selected forecast matches it |
+| `year_not_used` | Is a hindcast for a year that isn't one of the outlook's |
+| `nearer_hindcast` | Is a hindcast, but step 2 preferred another |
+
+## What's proved, and what's tested
+**Proved** of the code that assembles an outlook, for any runs and any season:
+- A forecast is only paired with hindcasts of its own model, version and starting month.
+- Every selected run covers the whole season, in its own year.
+- Every forecast has one hindcast for each entry in the same list of past years, which has at least
+  `min_years` entries.
+- No model contributes more forecasts than its limit. A forecast that has hindcasts for all the
+  years is left out only if the limit is filled by forecasts that start no earlier.
+- Each of a model's runs is either selected or excluded, and never both.
+
+**Checked on every change** to the stored data: who may add or delete a run or change a model, that
+a run is never edited or stored twice, and that its model is registered.
+
+**Only tested:**
+- Against a plain version of the rules, on generated runs: which years are chosen, that an outlook
+  is empty only if no forecast is usable, which of several hindcasts is used, that nothing is listed
+  twice, and that each reason is true.
+- On a simulated server: reading the stored runs and writing the reply, sign-in and roles, requests
+  that race, and uploads through crashes, power failures and disk faults.
+- On the built server: a kill (test/run.stet), and the largest file and outlook (slow/limits.py,
+  which is run by hand).
+
+Nothing checks that a file's contents match its labels.

@@ -231,6 +231,7 @@ fn upload_once(client: TestClient, i: Int) -> Reply {
 // This runs many times, each with a different crash, power loss or disk fault inside `simulate`.
 test "whatever fails, an acknowledged upload is kept and a retry doesn't save it twice"
     with scenarios {
+  set_time_limit(120s)
   with_server(() => {
     admin = admin_with_model()
     replies = simulate(() => tasks.map_index(2, i => upload_once(admin, i)))

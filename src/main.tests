@@ -62,6 +62,15 @@ test "an admin registers a model, which survives a crash" with scenarios {
   })
 }
 
+test "a 101st model is refused, but the others can still be changed" with scenarios {
+  with_server(() => {
+    admin = log_in("boss")
+    for i in 1..=100 { expect set_limit(admin, "m{i}", 1).status() == 201 }
+    expect set_limit(admin, "m101", 1).status() == 409
+    expect set_limit(admin, "m100", 2).status() == 200
+  })
+}
+
 test "only an admin adds members, removes them and sets limits" with scenarios {
   with_server(() => {
     admin = log_in("boss")

@@ -5,7 +5,8 @@ import json { Json }
 import server/http { Request, Response, SignedIn, Staff }
 import server/verbs { Verbs }
 import ./labels { Name }
-import ./state { database, Model, RunLimit }
+import ./roles { check_role }
+import ./state { database, max_models, Model, RunLimit }
 
 pub fn add_routes(edit router: http.Router<Text>) {
   router.read("GET /models", list)
@@ -17,8 +18,14 @@ data ModelSettings is Json { run_limit: RunLimit }
 data ModelResponse is Json { name: Text, run_limit: Int }
 
 fn set(admin: Staff<Text>, request: Request, name: Name, settings: ModelSettings) -> Response {
-  database.write(request, admin, (state, _) => {
-    status: u16 = if state.models.has(name) { 200 } else { 201 }
+  database.write(request, admin, (state, tx) => {
+    check_role(tx, :admin)
+    is_new = not state.models.has(name)
+    if is_new and state.models.size() >= max_models {
+      fail error.conflict("There are too many models.")
+    }
+
+    status: u16 = if is_new { 201 } else { 200 }
     state.models.put(name, Model { run_limit: settings.run_limit })
     http.json_of(status, ModelResponse { name, run_limit: settings.run_limit })
   })
@@ -34,7 +41,8 @@ fn list(_: SignedIn<Text>) -> ModelsResponse {
 }
 
 fn delete(admin: Staff<Text>, request: Request, name: Str) -> Response {
-  database.write(request, admin, (state, _) => {
+  database.write(request, admin, (state, tx) => {
+    check_role(tx, :admin)
     _ = error.found(state.models.get(name))
     if state.has_runs(name) {
       fail error.conflict("This model still has runs.", code: "has_runs")

@@ -7,7 +7,7 @@ import server/http { Request, Response, SignedIn }
 import server/rules
 import server/verbs { Verbs }
 import ./labels { Labels, Name }
-import ./roles { Contributor, Role }
+import ./roles { check_role, Contributor, Role }
 import ./state { database, identity, max_runs, State, Upload }
 
 const max_file_bytes = 16 << 30
@@ -83,6 +83,8 @@ fn receive(contributor: Contributor, edit out: http.Stream, request: Request, la
       tx.user_id
     },
     (state, tx, file) => {
+      check_role(tx, :contributor)
+      check_new_run(state, labels, tx.now)  // The rules' proofs can't see the call above.
       error.check(file.blob.size > 0, "The file is empty.", code: "empty_file")
       id = tx.new_id()
       upload = Upload { labels, file, contributor: tx.user_id, uploaded_at: tx.now }
@@ -130,6 +132,7 @@ fn show(_: SignedIn<Text>, id: Str) -> RunResponse {
 // A run that's uploaded again gets a new id, so an old link never leads to a different file.
 fn delete(contributor: Contributor, request: Request, id: Str) -> Response {
   database.write(request, contributor.caller, (state, tx) => {
+    check_role(tx, :contributor)
     upload = error.found(state.uploads.get(id))
     if upload.contributor != tx.user_id and tx.role < Role.admin.rank {
       fail error.forbidden("Only its contributor or an admin can delete a run.", code: "not_yours")

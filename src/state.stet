@@ -3,7 +3,7 @@ import time { Date }
 import server/attachments
 import server/saved_state { Tx }
 import server/store
-import ./labels { Labels }
+import ./labels { earliest_year, Labels }
 import ./roles { Role }
 
 // The most forecasts that a model may contribute to one outlook. 0 leaves the model out.
@@ -43,7 +43,7 @@ pub fn State.has_runs(self, model: Str) -> Bool {
 
 pub const database = saved_state.Database<State>.new()
 
-const max_models = 100
+pub const max_models = 100
 pub const max_runs = 100_000
 
 pub State is saved_state.Stored {
@@ -54,16 +54,11 @@ pub State is saved_state.Stored {
     State { models, uploads } = after  // A new table won't compile until it's listed here.
 
     is_admin = tx.role >= Role.admin.rank
-    tx.guard_rule(
+    kept_only_admin = tx.keeps_rule(
       "only an admin changes a model",
       models.all_changes(before.models, (_, _, _) => is_admin),
     )
-
-    tx.guard_rule(
-      "there are at most 100 models",
-      models.size() <= max_models,
-      message: "There are too many models.",
-    )
+    proved require kept_only_admin
 
     is_contributor = tx.role >= Role.contributor.rank
     is_allowed = uploads.all_changes(before.uploads, (_, was, now) => match (was, now) {
@@ -72,10 +67,24 @@ pub State is saved_state.Stored {
       _ => false
     })
 
-    tx.guard_rule(
+    kept_is_allowed = tx.keeps_rule(
       "a run is added by its contributor, deleted by them or an admin, and never edited",
       is_allowed,
     )
+    proved require kept_is_allowed
+
+    is_possible = uploads.all_changes(before.uploads, (_, _, now) => {
+      Upload { labels, file, .. } = now else return true
+      file.blob.size > 0
+        and labels.start.year >= earliest_year
+        and labels.start.year_month() <= labels.first_month <= labels.last_month
+    })
+
+    kept_is_possible = tx.keeps_rule(
+      "a run isn't empty, starts in 1900 or later, and has its months in order",
+      is_possible,
+    )
+    proved require kept_is_possible
 
     has_model = uploads.all_new_values(
       before.uploads,
@@ -86,8 +95,15 @@ pub State is saved_state.Stored {
       before.models,
       (name, _, _) => models.has(name) or not after.has_runs(name),
     )
-    tx.guard_rule("a run's model is registered", has_model and leaves_no_runs)
+    kept_has_model = tx.keeps_rule("a run's model is registered", has_model and leaves_no_runs)
+    proved require kept_has_model
 
+    // A proof starts from any state at all, so these two are proved of one that's within the limit.
+    tx.guard_rule("there are at most 100 models", models.size() <= max_models)
     tx.guard_rule("there are at most 100,000 runs", uploads.size() <= max_runs)
+    if not tx.skips_proof {
+      proved require if before.models.size() <= max_models { models.size() <= max_models }
+      proved require if before.uploads.size() <= max_runs { uploads.size() <= max_runs }
+    }
   }
 }

@@ -17,13 +17,16 @@ fn is_allowed(member: Str, role: Role, make_edit: fn(edit State)) -> Bool {
 fn add_model(edit state: State, name: Str) { state.models.put(name, Model { run_limit: 1 }) }
 
 fn add_run(edit state: State, id: Str, model: Str, contributor: Str) {
-  labels = samples.labels("{model} v{id} 2027-01-01 2027-01 2027-06")
-  state.uploads.put(id, Upload {
-    labels,
-    file: attachments.fake_file(),
+  state.uploads.put(id, sample_upload("{model} v{id} 2027-01-01 2027-01 2027-06", contributor))
+}
+
+fn sample_upload(labels: Str, contributor: Str, contents: Str = "rain") -> Upload {
+  Upload {
+    labels: samples.labels(labels),
+    file: attachments.fake_file(contents),
     contributor,
     uploaded_at: Moment.epoch(),
-  })
+  }
 }
 
 test "only an admin changes a model" {
@@ -57,4 +60,18 @@ test "a run is deleted by its contributor or an admin" {
 test "a run's model is registered" {
   expect not is_allowed("ann", :admin, state => state.models.remove("CFS"))
   expect not is_allowed("ann", :admin, state => add_run(edit state, "2", "BAM", "ann"))
+}
+
+test "a run isn't empty, starts in 1900 or later, and has its months in order" {
+  expect may_add("1900-01-31 1900-01 1900-01", "rain")
+  expect not may_add("1900-01-31 1900-01 1900-01", "")
+  expect not may_add("1899-12-31 1900-01 1900-01", "rain")
+  expect not may_add("2027-01-01 2026-12 2027-06", "rain")
+  expect not may_add("2027-01-01 2027-06 2027-05", "rain")
+}
+
+fn may_add(dates: Str, contents: Str) -> Bool {
+  is_allowed("ann", :contributor, state => {
+    state.uploads.put("2", sample_upload("CFS v2 {dates}", "ann", contents))
+  })
 }

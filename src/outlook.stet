@@ -1,7 +1,7 @@
 // Assembles an outlook: the shared years, and what each model contributes.
 import ./archive { Archive }
 import ./pairing { is_forecast, is_paired, misses_nothing, newest_usable, Pairing }
-import ./years { ModelLimit, shared_years, YearsWanted }
+import ./years { has_no_early_run, has_usable_forecast, ModelLimit, shared_years, YearsWanted }
 
 pub data Contribution { model: Text, run_limit: Size, pairings: List<Pairing> }
 pub data Outlook { years: List<Int>, contributions: List<Contribution> }
@@ -20,6 +20,16 @@ pub fn assemble(archive: Archive, limits: [ModelLimit], wanted: YearsWanted) -> 
         is_forecast(archive, pairing.forecast, part.model)
           and is_paired(archive, pairing, result.years)
       }
+  }
+
+  claim result.years.is_empty() or wanted.accepts(result.years)
+
+  // An analyst never comes away with nothing, if any years that they'd accept have a forecast.
+  claim result.years.is_empty() or any part in result.contributions { part.pairings.size > 0 }
+  claim if result.years.is_empty() and has_no_early_run(archive) {
+    every other: List<Int> {
+      not (wanted.accepts(other) and has_usable_forecast(archive, limits, other))
+    }
   }
 
   // The harm that the rules are there to prevent: a bias that's worked out from too little, from

@@ -35,10 +35,12 @@ pub fn forecasts_of(archive: Archive, model: Str) -> List<Run> {
 }
 
 pub spec fn has_hindcasts(archive: Archive, forecast: Run, years: [Int]) -> Bool {
-  every year in years {
-    any run in archive.runs {
-      is_hindcast(run.labels, forecast.labels, archive.season, year)
-    }
+  every year in years { has_hindcast(archive, forecast, year) }
+}
+
+pub spec fn has_hindcast(archive: Archive, forecast: Run, year: Int) -> Bool {
+  any run in archive.runs {
+    is_hindcast(run.labels, forecast.labels, archive.season, year)
   }
 }
 

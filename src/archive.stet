@@ -20,6 +20,7 @@ pub type Archive {
   pub readonly runs: List<Run>,
   by_start: Map<StartKey, List<Run>>,
 }
+  claim @runs.all_distinct(run => run.id)
   claim every run in @runs {
     @by_start.get(start_key(run)) is some(group) and group.has(run)
   }
@@ -28,6 +29,7 @@ pub type Archive {
   }
 
 pub fn Archive.new(season: Season, take runs: List<Run>) -> Archive {
+  proved require runs.all_distinct(run => run.id)
   claim result.season == season and result.runs == runs
 
   by_start = runs.group_by(run => start_key(run))

@@ -15,6 +15,7 @@ pub fn assemble(archive: Archive, limits: [ModelLimit], wanted: YearsWanted) -> 
 
   claim every part in result.contributions {
     part.pairings.size <= part.run_limit
+      and part.pairings.all_distinct(pairing => pairing.forecast.id)
       and misses_nothing(archive, part.model, part.run_limit, result.years, part.pairings)
       and every pairing in part.pairings {
         is_forecast(archive, pairing.forecast, part.model)

@@ -4,7 +4,7 @@ import json { Json }
 import time { Date, YearMonth }
 import server/http { Request, Response, SignedIn }
 import server/verbs { Verbs }
-import ./archive { Archive, RunDetails }
+import ./archive { Archive }
 import ./exclusions { Exclusion, exclusions_from, Reason }
 import ./labels { earliest_year }
 import ./outlook { assemble, Contribution }
@@ -12,7 +12,8 @@ import ./pairing { Pairing, run_ids }
 import ./runs { RunResponse }
 import ./season { Season, season_of }
 import ./state { database, State }
-import ./years { ModelLimit, Year, YearCount, YearsWanted }
+import ./stored { stored_archive, stored_limits }
+import ./years { Year, YearCount, YearsWanted }
 
 pub fn add_routes(edit router: http.Router<Text>) {
   // The largest outlook has over a million pairs: 100 forecasts from each of 100 models, with a
@@ -70,13 +71,8 @@ fn show(_: SignedIn<Text>, request: Request, query: OutlookQuery) -> Response {
 }
 
 fn respond(state: State, season: Season, wanted: YearsWanted) -> OutlookResponse {
-  all_runs = state.uploads
-    .all_by(it => it.identity)
-    .map(row => Frozen.of(RunDetails { id: row.key(), labels: row.value().labels }))
-  limits =
-    state.models.all().map(row => ModelLimit { model: row.key(), run_limit: row.value().run_limit })
-  archive = Archive(season, all_runs)
-  outlook = assemble(archive, limits, wanted)
+  archive = stored_archive(state, season)
+  outlook = assemble(archive, stored_limits(state), wanted)
   OutlookResponse {
     first_month: season.first_month,
     last_month: season.last_month,

@@ -7,8 +7,14 @@ pub data Pairing { forecast: Run, hindcasts: List<Run> }
 
 // Ids are in the order of upload, which settles a tie between two versions that start on one day.
 pub fn is_newer(a: Run, b: Run) -> Bool {
+  claim result == outranks(a, b)
+
   (a_day, b_day) = (a.labels.start.day_number(), b.labels.start.day_number())
   a_day > b_day or (a_day == b_day and a.id > b.id)
+}
+
+pub spec fn outranks(a: Run, b: Run) -> Bool {
+  a.labels.start > b.labels.start or (a.labels.start == b.labels.start and a.id > b.id)
 }
 
 pub spec fn is_forecast(archive: Archive, run: Run, model: Str) -> Bool {
@@ -24,7 +30,7 @@ pub fn forecasts_of(archive: Archive, model: Str) -> List<Run> {
     if is_forecast(archive, run, model) { result.has(run) }
   }
 
-  claim result.sorted(is_newer)
+  claim result.sorted(is_newer) and result.all_distinct(run => run.id)
 
   season = archive.season
   var forecasts = archive.runs.filter(
@@ -79,6 +85,7 @@ pub fn newest_usable(archive: Archive, model: Str, limit: Size, years: [Int]) ->
   }
 
   claim misses_nothing(archive, model, limit, years, result)
+  claim result.all_distinct(pairing => pairing.forecast.id)
 
   var chosen = List<Pairing>()
   if years.is_empty() { return chosen }
@@ -91,8 +98,14 @@ pub fn newest_usable(archive: Archive, model: Str, limit: Size, years: [Int]) ->
     }
 
     invariant every pairing in chosen {
-      every run in forecasts[at..] { pairing.forecast.labels.start >= run.labels.start }
+      every run in forecasts[at..] { outranks(pairing.forecast, run) }
     }
+
+    invariant every pairing in chosen {
+      every run in forecasts[at..] { pairing.forecast.id != run.id }
+    }
+
+    invariant chosen.all_distinct(pairing => pairing.forecast.id)
 
     if chosen.size == limit { break }
     if pair(archive, forecast, years) is some(pairing) { chosen.push(pairing) }
@@ -101,7 +114,7 @@ pub fn newest_usable(archive: Archive, model: Str, limit: Size, years: [Int]) ->
   chosen
 }
 
-// A usable forecast is left out only if the limit is filled by forecasts that start no earlier.
+// A usable forecast is left out only if the limit is filled by newer ones.
 pub spec fn misses_nothing(
   archive: Archive,
   model: Str,
@@ -112,8 +125,7 @@ pub spec fn misses_nothing(
   every run in archive.runs {
     if years.size > 0 and is_forecast(archive, run, model) and has_hindcasts(archive, run, years) {
       (any pairing in chosen { pairing.forecast == run })
-        or (chosen.size == limit
-          and every pairing in chosen { pairing.forecast.labels.start >= run.labels.start })
+        or (chosen.size == limit and every pairing in chosen { outranks(pairing.forecast, run) })
     }
   }
 }

@@ -1,0 +1,40 @@
+// Reads what an outlook is chosen from out of the stored data.
+import ./archive { Archive, RunDetails }
+import ./season { Season }
+import ./state { State }
+import ./years { ModelLimit }
+
+// Returns every stored run, by model, version and start date.
+pub fn stored_archive(state: State, season: Season) -> Archive {
+  claim result.season == season
+  claim every run in result.runs { state.uploads.row(run.id)?.labels == run.labels }
+  claim every id: Text {
+    if state.uploads.row(id) is not none {
+      any run in result.runs { run.id == id }
+    }
+  }
+
+  // The index has this order too, but a proof can't tell that its walk visits each row just once.
+  var runs = state.uploads.all()
+    .to_list()
+    .map(((id, upload)) => Frozen.of(RunDetails { id, labels: upload.labels }))
+  runs.sort_by(run => (run.labels.model[..], run.labels.version[..], run.labels.start))
+  Archive(season, runs)
+}
+
+// Returns every model's limit, by its name.
+pub fn stored_limits(state: State) -> List<ModelLimit> {
+  claim result.all_distinct(limit => limit.model)
+  claim every limit in result {
+    state.models.row(limit.model) is some(model) and model.run_limit == limit.run_limit
+  }
+
+  claim every name: Text {
+    if state.models.row(name) is not none {
+      any limit in result { limit.model == name }
+    }
+  }
+
+  rows = state.models.all().to_list()
+  rows.map(((name, model)) => ModelLimit { model: name, run_limit: model.run_limit })
+}

@@ -36,7 +36,21 @@ pub data RunResponse is Json {
   download: Text,
 }
 
+pub spec fn RunResponse.shows(self, upload: Upload) -> Bool {
+  Upload { labels, file, .. } = upload
+  @model == labels.model
+    and @version == labels.version
+    and @start == labels.start
+    and @first_month == labels.first_month
+    and @last_month == labels.last_month
+    and @size == file.blob.size
+    and @sha256 == file.sha256
+    and @download == "/runs/{@id}/file"
+}
+
 pub fn describe(id: Str, upload: Upload) -> RunResponse {
+  claim result.id == id and result.shows(upload)
+
   Labels { model, version, start, first_month, last_month } = upload.labels
   RunResponse {
     id,

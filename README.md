@@ -57,9 +57,11 @@ hundred MB of memory.
    on the nearest day of the month is used, and then the earlier one.
 3. The **years** are all those, from `from_year` through `to_year`, that every selected forecast has
    a hindcast for. There have to be `min_years` of them. If the newest forecasts share too few, some
-   give way: the service tries starting from each model's years, and keeps the try that includes the
-   most models. That isn't a full search. To insist on a period, give its two ends, and its length as
-   `min_years`.
+   give way. The service tries starting from each model's newest forecast that has enough years. One
+   forecast of each other model joins it, newest first, if enough years would be left. The try with
+   the most models wins, and then the one that started from the newer forecast. More forecasts then
+   join it in the same way, up to their limits. That isn't a full search. To insist on a period, give
+   its two ends, and its length as `min_years`.
 4. Each model contributes its newest forecasts that have all those years, up to its `run_limit`.
 
 The reply has `years`, `downloads` with each selected file once, and `models`. Each model has its

@@ -1,18 +1,22 @@
 // Compares outlooks for generated runs with a slow, plain reading of the rules. The plain functions
 // here work with dates and search every run, and share no code with the service.
+import random
 import time { Date }
-import ./archive { Run }
+import ./archive { Run, RunDetails }
 import ./exclusions { Exclusion, exclusions_from }
 import ./samples
 import ./season { Season }
 
 type Choice = Int where 0 <= it <= 2
 
-// Runs that start on the same day of several years. Bit n of `years` stands for 2020 + n.
+type MonthsAfterOctober = Int where 0 <= it <= 4
+
+// Runs that start on the same day of several years. Bit n of `years` leaves out the run for the
+// summer that begins in 2020 + n.
 data Series {
   model: Choice,
   is_new_version: Bool,
-  month: Choice,
+  month: MonthsAfterOctober,
   day: Choice,
   length: Choice,
   years: u8,
@@ -26,8 +30,9 @@ fn runs_of(all_series: [Series]) -> List<Run> {
     version = if series.is_new_version { "v2" } else { "v1" }
     for bit in 0..8 {
       if ((series.years >> bit) & 1) == 1 { continue }  // A small number then gives many years.
-      start =
-        Date.of(2020 + bit, 10 + series.month, [1, 11, 21][series.day]) else panic("that's a date")
+      month =
+        samples.month("{2020 + bit}-10").plus_months(series.month) else panic("that's a month")
+      start = Date.of(month.year, month.month, [1, 11, 21][series.day]) else panic("that's a date")
       last = start.year_month().plus_months([7, 4, 18][series.length]) else panic("that's a month")
       identity = "{model_names[series.model]} {version} {start}"
       if runs.any(run => run.id.starts_with(identity)) { continue }  // The store refuses these.
@@ -70,10 +75,54 @@ fn Plain.newest(self, limit: ModelLimit, is_usable: fn(Run) -> Bool) -> List<Run
     run.labels.model == limit.model and @covers(run, @season.first_month.year) and is_usable(run)
   })
 
-  copy usable
-    .sorted_by(run => (run.labels.start, run.id[..]))
-    .reversed()
-    .first_items(limit.run_limit)
+  copy newest_first(usable).first_items(limit.run_limit)
+}
+
+fn newest_first(runs: [Run]) -> List<Run> {
+  runs.sorted_by(run => (run.labels.start, run.id[..])).reversed()
+}
+
+// Follows step 3 of README.md, which says who gives way.
+fn Plain.years(self, limits: [ModelLimit], window: [Int], min_years: Int) -> List<Int> {
+  forecasts = newest_first(@runs.filter(run => {
+    limit_of(limits, run) > 0
+      and @covers(run, @season.first_month.year)
+      and @common([run], window).size >= min_years
+  }))
+
+  one_each = limits.map(limit => ModelLimit { model: limit.model, run_limit: 1 })
+  var best = List<Run>()
+  for at, leader in forecasts {
+    if forecasts[..at].any(newer => newer.labels.model == leader.labels.model) { continue }
+    kept = @joined([leader], forecasts, one_each, window, min_years)
+    if kept.size > best.size { best = kept }
+  }
+
+  if best.is_empty() { return [] }
+  @common(@joined(best, forecasts, limits, window, min_years), window)
+}
+
+// Returns `first`, and each forecast in turn that fits its model's limit and leaves enough years.
+fn Plain.joined(
+  self,
+  first: [Run],
+  forecasts: [Run],
+  limits: [ModelLimit],
+  window: [Int],
+  min_years: Int,
+) -> List<Run> {
+  var kept = copy first
+  for run in forecasts {
+    has_room = kept.count(other => other.labels.model == run.labels.model) < limit_of(limits, run)
+    if has_room and @common(kept + [run], window).size >= min_years { kept.push_unique(run) }
+  }
+
+  kept
+}
+
+fn limit_of(limits: [ModelLimit], run: Run) -> Int {
+  limits.first_where(limit => limit.model == run.labels.model)?.run_limit
+    else panic("each model has a limit")
 }
 
 fn Plain.is_true(
@@ -94,8 +143,7 @@ fn Plain.is_true(
 
   if @covers(run, this_year) {
     match reason {
-      :over_limit => chosen.size == limit.run_limit
-        and chosen.all(other => other.labels.start >= run.labels.start)
+      :over_limit => chosen.size == limit.run_limit and newest_first(chosen + [run]).last() == run
       :too_few_years => years.is_empty() and limit.run_limit > 0
       :missing_hindcasts => not missing_years.is_empty()
         and missing_years == years.filter(year => @hindcasts(run, year).is_empty())
@@ -115,29 +163,13 @@ fn Plain.is_true(
   }
 }
 
-test "an outlook agrees with a plain reading of the rules" (
-  all_series: List<Series>,
-  run_limits: [Choice; 3],
-  extra_years: Choice,
-  crosses_new_year: Bool,
-) {
-  season = if crosses_new_year {
-    samples.season("2026-12", "2027-02")
-  } else {
-    samples.season("2027-01", "2027-03")
-  }
-
-  plain = Plain { runs: runs_of(all_series), season }
-  limits = List.filled_by(3, i => ModelLimit {
-    model: model_names[i],
-    run_limit: [2, 1, 0][run_limits[i]],
-  })
-
-  (min_years, window) = (2 + extra_years, [2021, 2022, 2023, 2024, 2025, 2026, 2027])
-
-  archive = Archive(season, plain.runs)
-  Outlook { years, contributions } =
-    assemble(archive, limits, YearsWanted { min_years, from_year: 2021, to_year: 2027 })
+// Returns the selected forecasts, and whether a newer one had to give way.
+fn check_outlook(plain: Plain, limits: [ModelLimit], wanted: YearsWanted) -> (List<Run>, Bool) {
+  YearsWanted { min_years, from_year, to_year } = wanted
+  window = List.filled_by(to_year - from_year + 1, i => from_year + i)
+  archive = Archive(plain.season, plain.runs)
+  Outlook { years, contributions } = assemble(archive, limits, wanted)
+  expect years == plain.years(limits, window, min_years)
 
   // No year is dropped needlessly, and the outlook is empty only if it has to be.
   selected = contributions.flat_map(part => part.pairings.map(pairing => pairing.forecast))
@@ -170,4 +202,70 @@ test "an outlook agrees with a plain reading of the rules" (
       expect excluded.count(exclusion => exclusion.run == run) == if is_left_out { 1 } else { 0 }
     }
   }
+
+  gave_way = selected != ideal
+  (selected, gave_way)
+}
+
+test "an outlook agrees with a plain reading of the rules" (
+  all_series: List<Series>,
+  run_limits: [Choice; 3],
+  extra_years: Choice,
+  years_cut_off: Choice,
+  season: Choice,
+) {
+  (first, last) = [("2027-02", "2027-04"), ("2027-01", "2027-03"), ("2026-12", "2027-02")][season]
+  plain = Plain { runs: runs_of(all_series), season: samples.season(first, last) }
+  limits = List.filled_by(3, i => ModelLimit {
+    model: model_names[i],
+    run_limit: [2, 1, 0][run_limits[i]],
+  })
+
+  wanted = YearsWanted {
+    min_years: 2 + extra_years,
+    from_year: 2021,
+    to_year: 2027 - years_cut_off,
+  }
+
+  _ = check_outlook(plain, limits, wanted)
+}
+
+// Gives each model forecasts from December 2026 and January 2027, with gaps in their histories.
+// They're uploaded in any order, so a run's id says nothing about its labels.
+fn usual_runs(edit rng: random.Rng) -> List<Run> {
+  var runs = runs_of(List.filled_by(12, i => Series {
+    model: i % 3,
+    is_new_version: rng.below(2) == 0,
+    month: 2 + i % 2,
+    day: rng.below(3),
+    length: 0,
+    years: u8(rng.below(64)),
+  }))
+
+  rng.shuffle(edit runs)
+  List.filled_by(runs.size, i => Frozen.of(RunDetails {
+    id: i.zero_pad(3),
+    labels: runs[i].labels,
+  }))
+}
+
+// The test above seldom draws a crowded archive, so this one counts the cases that it's there for.
+test "so does a February to April outlook, from forecasts of both December and January" {
+  set_time_limit(120s)
+  var rng = random.new(1), with_both_months = 0, with_giving_way = 0
+  for _ in 0..400 {
+    plain = Plain { runs: usual_runs(edit rng), season: samples.season("2027-02", "2027-04") }
+    limits = model_names.map(model => ModelLimit { model, run_limit: 1 + rng.below(3) })
+    wanted = YearsWanted { min_years: 1 + rng.below(4), from_year: 2021, to_year: 2027 }
+    (selected, gave_way) = check_outlook(plain, limits, wanted)
+
+    has_both_months = selected.any(a => selected.any(b => {
+      a.labels.model == b.labels.model and a.labels.start.month != b.labels.start.month
+    }))
+
+    if has_both_months { with_both_months += 1 }
+    if gave_way { with_giving_way += 1 }
+  }
+
+  expect with_both_months >= 100 and with_giving_way >= 100
 }

@@ -318,6 +318,83 @@ test "an analyst names a season, and downloads each of its files once" with scen
   })
 }
 
+test "of two versions that start on one day, the later upload is the newer" with scenarios {
+  with_server(() => {
+    admin = log_in("boss")
+    expect set_limit(admin, "CFS", 1).status() == 201
+
+    // The versions are in no order, and there are enough of them for a digit of the ids to carry.
+    var ids = List<Text>()
+    for i in 0..20 {
+      if i % 7 == 6 {
+        power_loss()
+        start([])
+      }
+
+      version = "v{i * 7 % 20}"
+      upload_yearly(admin, "CFS {version}", "01-05", [2001])
+      ids.push(upload(admin, "CFS {version} 2027-01-05 2027-01 2027-06", "rain").text_at("id"))
+      expect admin.get("{autumn}&min_years=1").text_at("models.0.forecasts.0.id") == ids[i]
+    }
+
+    // A run that's corrected counts as a new upload.
+    expect admin.delete("/runs/{ids[0]}").status() == 204
+    upload_yearly(admin, "CFS v0", "01-05", [2027])
+    expect admin.get("{autumn}&min_years=1").text_at("models.0.forecasts.0.version") == "v0"
+  })
+}
+
+test "a model's December and January forecasts each get hindcasts of their own month"
+    with scenarios {
+  with_server(() => {
+    admin = admin_with_model()
+    uploads = [
+      "CFS v2 2027-01-05 2027-01 2027-06",
+      "CFS v2 2001-01-06 2001-01 2001-06",
+      "CFS v2 2026-12-20 2027-01 2027-05",
+      "CFS v2 2000-12-21 2001-01 2001-05",
+      "CFS v2 2001-12-21 2002-01 2002-05",
+    ].map(labels => upload(admin, labels, labels))
+
+    reply = admin.get("{autumn}&min_years=1")
+    expect reply.json_at("downloads") == "[{uploads[..4].map(run => copy run.body).join(",")}]"
+    expect reply.text_at("first_month") == "2027-02" and reply.text_at("last_month") == "2027-04"
+    expect reply.json_at("years") == "[2001]"
+
+    // Each id is replaced by its run's position in `uploads`.
+    var model = reply.json_at("models.0")
+    for i, run in uploads { model = model.replace(run.text_at("id"), "{i}") }
+    expect model
+      == `{"name":"CFS","run_limit":2,"forecasts":[`
+        + `{"id":"0","version":"v2","start":"2027-01-05",`
+        + `"hindcasts":[{"year":2001,"id":"1","start":"2001-01-06"}]},`
+        + `{"id":"2","version":"v2","start":"2026-12-20",`
+        + `"hindcasts":[{"year":2001,"id":"3","start":"2000-12-21"}]}],`
+        + `"excluded":[{"id":"4","version":"v2","start":"2001-12-21","reason":"year_not_used",`
+        + `"message":"Its year isn't one of the outlook's years."}]}`
+  })
+}
+
+test "an outlook that races with a deletion is the one from before it or after it" with scenarios {
+  with_server(() => {
+    admin = admin_with_model()
+    upload_yearly(admin, "CFS v2", "01-05", [2001, 2002, 2027])
+    path = "{autumn}&min_years=1"
+    before = admin.get(path)
+    replies = simulate(only: [], () => tasks.map_index(3, i => {
+      if i == 0 {
+        admin.delete("/runs/{before.text_at("downloads.1.id")}")
+      } else {
+        admin.get(path)
+      }
+    }))
+
+    after = admin.get(path)
+    expect replies[0].status() == 204 and after.json_at("years") == "[2002]"
+    for reply in replies[1..] { expect reply.body == before.body or reply.body == after.body }
+  })
+}
+
 test "an outlook needs ten years unless the analyst says otherwise" with scenarios {
   with_server(() => {
     admin = admin_with_model()

@@ -5,7 +5,9 @@ import sha256
 import tasks
 import server/access_test { Customer }
 import server/request_search
-import server/scenarios { Reply, TestClient, anonymous, as_user, kill, power_loss, start, wait }
+import server/scenarios {
+  Reply, TestClient, anonymous, as_user, kill, move_clock, power_loss, start, wait,
+}
 
 fn with_server(scenario: fn()) {
   scenarios.run(main, settings: ["ADMIN_NAME=boss", "ADMIN_PASSWORD=boss password"], scenario)
@@ -326,6 +328,7 @@ test "of two versions that start on one day, the later upload is the newer" with
     // The versions are in no order, and there are enough of them for a digit of the ids to carry.
     var ids = List<Text>()
     for i in 0..20 {
+      if i % 4 == 2 { move_clock(-1h) }
       if i % 7 == 6 {
         power_loss()
         start([])

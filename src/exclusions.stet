@@ -1,8 +1,9 @@
 // Says why each run that isn't in an outlook was left out.
 import json { Json }
-import ./archive { Archive, Run }
+import ./archive { Archive, is_hindcast, Run }
 import ./outlook { Contribution }
-import ./pairing { is_newer, run_ids, uses_run }
+import ./pairing { has_hindcast, has_hindcasts, is_forecast, is_newer, outranks, run_ids, uses_run }
+import ./season { covers_whole_season }
 
 pub table Reason        | message: Str {
   does_not_cover_season | "It doesn't cover the whole season in a year for which it could be used."
@@ -25,8 +26,74 @@ pub Reason is Json
 // `missing_years` is empty unless the reason is `missing_hindcasts`.
 pub data Exclusion { run: Run, reason: Reason, missing_years: List<Int> = [] }
 
+// What each reason means, as README.md gives it.
+pub spec fn Exclusion.is_true(self, archive: Archive, part: Contribution, years: [Int]) -> Bool {
+  if not archive.runs.has(@run) or @run.labels.model != part.model { return false }
+  if covers_whole_season(@run.labels, archive.season, archive.season.first_month.year) {
+    @is_true_of_forecast(archive, part, years)
+  } else {
+    @reason.is_true_of_other(archive, part, years, @run)
+  }
+}
+
+spec fn Exclusion.is_true_of_forecast(
+  self,
+  archive: Archive,
+  part: Contribution,
+  years: [Int],
+) -> Bool {
+  match @reason {
+    :over_limit => part.pairings.size == part.run_limit
+      and every pairing in part.pairings { outranks(pairing.forecast, @run) }
+    :too_few_years => years.size == 0 and part.run_limit > 0
+    :missing_hindcasts => @missing_years.size > 0 and every year: Int {
+      @missing_years.has(year) == (years.has(year) and not has_hindcast(archive, @run, year))
+    }
+    else => false
+  }
+}
+
+spec fn Reason.is_true_of_other(
+  self,
+  archive: Archive,
+  part: Contribution,
+  years: [Int],
+  run: Run,
+) -> Bool {
+  (season, labels) = (archive.season, run.labels)
+  has_version = any pairing in part.pairings { pairing.forecast.labels.version == labels.version }
+  has_month = any pairing in part.pairings {
+    pairing.forecast.labels.version == labels.version
+      and pairing.forecast.labels.start.month == labels.start.month
+  }
+
+  match self {
+    // `State.rules` lets no run be stored whose months begin before it starts.
+    :does_not_cover_season => if labels.start.year_month() <= labels.first_month {
+      (has_month or not season.is_covered_earlier(labels))
+        and every year: Int { not could_serve(archive, part, run, year) }
+    }
+    :no_forecast => part.pairings.size == 0
+    :other_version => part.pairings.size > 0 and not has_version
+    :other_start_month => has_version and not has_month
+    :year_not_used => (any year: Int { could_serve(archive, part, run, year) })
+      and every year in years { not could_serve(archive, part, run, year) }
+    :nearer_hindcast => any year in years { could_serve(archive, part, run, year) }
+    else => false
+  }
+}
+
+// The run is a hindcast for `year` of one of the selected forecasts.
+spec fn could_serve(archive: Archive, part: Contribution, run: Run, year: Int) -> Bool {
+  any pairing in part.pairings {
+    is_hindcast(run.labels, pairing.forecast.labels, archive.season, year)
+  }
+}
+
 // Returns each of the model's runs that it doesn't contribute, in the archive's order.
 pub fn exclusions_from(archive: Archive, part: Contribution, years: [Int]) -> List<Exclusion> {
+  proved require part.is_sound(archive, years)
+  claim every exclusion in result { exclusion.is_true(archive, part, years) }
   claim every run in archive.runs {
     if run.labels.model == part.model {
       uses_run(part.pairings, run.id) or any exclusion in result { exclusion.run == run }
@@ -48,16 +115,27 @@ pub fn exclusions_from(archive: Archive, part: Contribution, years: [Int]) -> Li
 
 // The limit comes first, so that nobody uploads hindcasts for a forecast that they wouldn't help.
 fn exclude_forecast(archive: Archive, part: Contribution, years: [Int], run: Run) -> Exclusion {
+  proved require part.is_sound(archive, years)
+  proved require is_forecast(archive, run, part.model) and not uses_run(part.pairings, run.id)
+  claim result.run == run and result.is_true_of_forecast(archive, part, years)
+
   if part.pairings.count(pairing => is_newer(pairing.forecast, run)) == part.run_limit {
     return Exclusion { run, reason: :over_limit }
   }
 
   if years.is_empty() { return Exclusion { run, reason: :too_few_years } }
+  prove not has_hindcasts(archive, run, years)
   missing_years = years.filter(year => archive.hindcast(run, year) is none)
   Exclusion { run, reason: :missing_hindcasts, missing_years }
 }
 
 fn why_not_hindcast(archive: Archive, part: Contribution, years: [Int], run: Run) -> Reason {
+  proved require every pairing in part.pairings {
+    pairing.forecast.labels.model == run.labels.model
+  }
+
+  claim result.is_true_of_other(archive, part, years, run)
+
   (season, labels) = (archive.season, run.labels)
   if not season.is_covered_earlier(labels) { return :does_not_cover_season }
   if part.pairings.is_empty() { return :no_forecast }
@@ -72,6 +150,15 @@ fn why_not_hindcast(archive: Archive, part: Contribution, years: [Int], run: Run
   own_years = same_month
     .map(forecast => labels.start.year + season.lead(forecast.labels))
     .filter(year => year < season.year() and season.is_covered(labels, year))
+  prove every forecast in same_month {
+    any pairing in part.pairings { identical(pairing.forecast, forecast) }
+  }
+
+  prove every year in own_years {
+    any forecast in same_month { is_hindcast(labels, forecast.labels, season, year) }
+  }
+
+  prove every year in own_years { could_serve(archive, part, run, year) }
   if own_years.is_empty() { return :does_not_cover_season }
   if own_years.any(year => years.has(year)) { :nearer_hindcast } else { :year_not_used }
 }

@@ -6,6 +6,15 @@ import ./years { has_no_early_run, has_usable_forecast, ModelLimit, shared_years
 pub data Contribution { model: Text, run_limit: Size, pairings: List<Pairing> }
 pub data Outlook { years: List<Int>, contributions: List<Contribution> }
 
+pub spec fn Contribution.is_sound(self, archive: Archive, years: [Int]) -> Bool {
+  @pairings.size <= @run_limit
+    and @pairings.all_distinct(pairing => pairing.forecast.id)
+    and misses_nothing(archive, @model, @run_limit, years, @pairings)
+    and every pairing in @pairings {
+      is_forecast(archive, pairing.forecast, @model) and is_paired(archive, pairing, years)
+    }
+}
+
 pub fn assemble(archive: Archive, limits: [ModelLimit], wanted: YearsWanted) -> Outlook {
   claim result.contributions.size == limits.size
   claim every i in 0..limits.size {
@@ -13,16 +22,7 @@ pub fn assemble(archive: Archive, limits: [ModelLimit], wanted: YearsWanted) -> 
       and result.contributions[i].run_limit == limits[i].run_limit
   }
 
-  claim every part in result.contributions {
-    part.pairings.size <= part.run_limit
-      and part.pairings.all_distinct(pairing => pairing.forecast.id)
-      and misses_nothing(archive, part.model, part.run_limit, result.years, part.pairings)
-      and every pairing in part.pairings {
-        is_forecast(archive, pairing.forecast, part.model)
-          and is_paired(archive, pairing, result.years)
-      }
-  }
-
+  claim every part in result.contributions { part.is_sound(archive, result.years) }
   claim result.years.is_empty() or wanted.accepts(result.years)
 
   // An analyst never comes away with nothing, if any years that they'd accept have a forecast.

@@ -135,6 +135,12 @@ spec fn ForecastResponse.is_sound(
     }
 }
 
+spec fn ExclusionResponse.shows(self, exclusion: Exclusion) -> Bool {
+  @id == exclusion.run.id
+    and @reason == exclusion.reason
+    and if @reason is :missing_hindcasts { @missing_years == exclusion.missing_years }
+}
+
 spec fn ModelResponse.selects(self, id: Str) -> Bool {
   any forecast in @forecasts {
     forecast.id == id or any hindcast in forecast.hindcasts { hindcast.id == id }
@@ -150,8 +156,14 @@ spec fn is_stored(state: State, file: RunResponse) -> Bool {
 }
 
 fn describe_model(archive: Archive, part: Contribution, years: [Int]) -> ModelResponse {
-  proved require every pairing in part.pairings { pairing.hindcasts.size == years.size }
+  proved require part.is_sound(archive, years)
   claim result.shows(part, years)
+  claim every shown in result.excluded {
+    any exclusion: Exclusion {
+      shown.shows(exclusion) and exclusion.is_true(archive, part, years)
+    }
+  }
+
   claim every id: Text { result.selects(id) == uses_run(part.pairings, id) }
   claim every run in archive.runs {
     if run.labels.model == part.model { result.selects(run.id) != result.excludes(run.id) }
@@ -181,6 +193,8 @@ fn describe_forecast(pairing: Pairing, years: [Int]) -> ForecastResponse {
 }
 
 fn describe_exclusion(exclusion: Exclusion) -> ExclusionResponse {
+  claim result.shows(exclusion)
+
   Exclusion { run, reason, missing_years } = exclusion
   ExclusionResponse {
     id: run.id,

@@ -36,6 +36,13 @@ pub fn Season.is_covered(self, run: Labels, year: Int) -> Bool {
 
 // Returns whether the run covers this season in any earlier year.
 pub fn Season.is_covered_earlier(self, run: Labels) -> Bool {
+  // `State.rules` lets no run be stored whose months begin before it starts.
+  claim if run.start.year_month() <= run.first_month {
+    result == any year: Int {
+      year < @first_month.year and covers_whole_season(run, self, year)
+    }
+  }
+
   // If it covers the season at all, it covers the first one that begins during the run.
   first_year = Int(run.first_month.year)
   [first_year, first_year + 1].any(year => year < @year() and @is_covered(run, year))

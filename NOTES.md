@@ -16,9 +16,10 @@
 1. A forecast is never paired with hindcasts from another model, version or starting month.
 2. Every selected run covers the whole season: a forecast in the outlook's year, and a hindcast in
    its own.
-3. All models use the same set of historical years, and no forecast comes without hindcasts.
-4. No model contributes more forecasts than its limit, and a usable forecast is never passed over
-   for an older one.
+3. All models use the same set of historical years, and no forecast comes without hindcasts. The
+   years are all different, lie in the range that was asked for, and number at least `min_years`.
+4. No model contributes more forecasts than its limit, or the same one twice. A usable forecast is
+   never passed over for an older one, and an outlook is empty only if no forecast is usable.
 5. Every run is either in the outlook or excluded with a true reason.
 6. A download is exactly the file that was uploaded under those labels, and an upload that was
    acknowledged is kept until its contributor or an admin deletes it.

@@ -79,24 +79,47 @@ The reply has `years`, `downloads` with each selected file once, and `models`. E
 | `nearer_hindcast` | Is a hindcast, but step 2 preferred another |
 
 ## What's proved, and what's tested
-**Proved** of the code that assembles an outlook, for any runs and any season:
+**Proved** of an outlook, from the stored rows to the reply's fields, for any runs and any season:
 - A forecast is only paired with hindcasts of its own model, version and starting month.
 - Every selected run covers the whole season, in its own year.
-- Every forecast has one hindcast for each entry in the same list of past years, which has at least
-  `min_years` entries.
-- No model contributes more forecasts than its limit. A forecast that has hindcasts for all the
-  years is left out only if the limit is filled by forecasts that start no earlier.
+- Every forecast has one hindcast for each of the same past years. Those are all different, lie
+  from `from_year` through `to_year`, and number at least `min_years`.
+- No model contributes more forecasts than its limit, or the same one twice. A forecast that has
+  hindcasts for all the years is left out only if the limit is filled by ones that start later, or
+  on the same day with a greater id.
+- An outlook is empty only if no model with a limit above 0 has a forecast with hindcasts for
+  `min_years` of the wanted years.
+- The reply's pairs are the selected ones. `downloads` has exactly their files, once each, with
+  the stored labels, size and SHA-256, and the run's own path.
 - Each of a model's runs is either selected or excluded, and never both.
+- Each reason is true, and `missing_years` has just the years that the forecast lacks. But for
+  `nearer_hindcast`, the proof only says that the run could have served for one of the years.
 
-**Checked on every change** to the stored data: who may add or delete a run or change a model, that
-a run is never edited or stored twice, and that its model is registered.
+The proof about an empty outlook supposes that no run starts before 1900, and the one about
+`does_not_cover_season` that no run's months begin before the month of its start. The next list
+covers both.
+
+**Proved** of every route that changes the stored data, and also checked on each change:
+- Only an admin changes a model. A run is added by a contributor or an admin in their own name, is
+  deleted only by its contributor or an admin, and is never edited.
+- A new run has a file that isn't empty, starts in 1900 or later, and has its months in order.
+- A new run's model is registered, and a model that has runs isn't deleted.
+- No change goes past 100 models or 100,000 runs.
+
+The proofs take the store library's word for what its tables do, and the role that sign-in gives a
+change. They say nothing of a request that panics or runs out of time or memory.
+
+**Only checked on each change:** that a model, a version and a start date are never stored twice.
 
 **Only tested:**
-- Against a plain version of the rules, on generated runs: which years are chosen, that an outlook
-  is empty only if no forecast is usable, which of several hindcasts is used, that nothing is listed
-  twice, and that each reason is true.
-- On a simulated server: reading the stored runs and writing the reply, sign-in and roles, requests
-  that race, and uploads through crashes, power failures and disk faults.
+- Against a plain version of the rules, on generated runs that start from October to February:
+  which years are chosen, including who gives way when the newest forecasts share too few; that the
+  nearest of several hindcasts is used; and that no exclusion is listed twice.
+- On a simulated server: that valid requests are accepted, reading the query and writing the JSON,
+  an exclusion's version, start and message, that a later upload gets a greater id (also after a
+  restart, or when the clock goes back), that a start in the future is refused, sign-in and who may
+  read, a download's bytes, requests that race, and uploads through crashes, power failures and disk
+  faults.
 - On the built server: a kill (test/run.stet), and the largest file and outlook (slow/limits.py,
   which is run by hand).
 

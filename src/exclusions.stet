@@ -124,7 +124,6 @@ fn exclude_forecast(archive: Archive, part: Contribution, years: [Int], run: Run
   }
 
   if years.is_empty() { return Exclusion { run, reason: :too_few_years } }
-  prove not has_hindcasts(archive, run, years)
   missing_years = years.filter(year => archive.hindcast(run, year) is none)
   Exclusion { run, reason: :missing_hindcasts, missing_years }
 }

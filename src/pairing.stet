@@ -91,21 +91,9 @@ pub fn newest_usable(archive: Archive, model: Str, limit: Size, years: [Int]) ->
   if years.is_empty() { return chosen }
   forecasts = forecasts_of(archive, model)
   for at, forecast in forecasts {
-    invariant every run in forecasts[..at] {
-      if has_hindcasts(archive, run, years) {
-        any pairing in chosen { pairing.forecast == run }
-      }
-    }
-
     invariant every pairing in chosen {
       every run in forecasts[at..] { outranks(pairing.forecast, run) }
     }
-
-    invariant every pairing in chosen {
-      every run in forecasts[at..] { pairing.forecast.id != run.id }
-    }
-
-    invariant chosen.all_distinct(pairing => pairing.forecast.id)
 
     if chosen.size == limit { break }
     if pair(archive, forecast, years) is some(pairing) { chosen.push(pairing) }

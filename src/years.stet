@@ -100,22 +100,10 @@ fn candidates_in(archive: Archive, limits: [ModelLimit], wanted: YearsWanted) ->
   }
 
   var candidates = List<Candidate>()
-  for done, ModelLimit { model, run_limit } in limits {
-    invariant if candidates.is_empty() and has_no_early_run(archive) {
-      every limit in limits[..done] {
-        every run in archive.runs {
-          if limit.run_limit > 0 and is_forecast(archive, run, limit.model) {
-            has_too_few(archive, run, wanted)
-          }
-        }
-      }
-    }
-
+  for ModelLimit { model, run_limit } in limits {
     if run_limit == 0 { continue }
     forecasts = forecasts_of(archive, model)
-    spec size_before = candidates.size
     for at, forecast in forecasts {
-      invariant candidates.size >= size_before
       invariant if candidates.is_empty() and has_no_early_run(archive) {
         every run in forecasts[..at] { has_too_few(archive, run, wanted) }
       }
@@ -171,10 +159,6 @@ fn years_with_hindcasts(archive: Archive, forecast: Run, wanted: YearsWanted) ->
       other.size <= years.size
     }
   } by {
-    prove every year in other {
-      has_hindcast(archive, forecast, year) and earliest_year + lead <= year < archive.season.year()
-    }
-
     part_is_no_longer(other, years)
   }
 

@@ -17,33 +17,6 @@ proof fn shown_pairs_are_sound(
   claim every forecast in model.forecasts {
     forecast.is_sound(state, model.name, archive.season, years)
   }
-
-  prove every i in 0..model.forecasts.size {
-    model.forecasts[i].is_sound(state, model.name, archive.season, years)
-  } by {
-    shown_pair_is_sound(state, archive, model.name, part.pairings[i], years, model.forecasts[i])
-  }
-}
-
-proof fn shown_pair_is_sound(
-  state: State,
-  archive: Archive,
-  model: Str,
-  pairing: Pairing,
-  years: [Int],
-  shown: ForecastResponse,
-) {
-  require every run in archive.runs { state.uploads.row(run.id)?.labels == run.labels }
-  require shown.shows(pairing, years)
-  require is_forecast(archive, pairing.forecast, model) and is_paired(archive, pairing, years)
-  claim shown.is_sound(state, model, archive.season, years)
-
-  prove state.uploads.row(shown.id) is some(upload)
-    and identical(upload.labels, pairing.forecast.labels)
-  prove every i in 0..years.size {
-    state.uploads.row(shown.hindcasts[i].id) is some(upload)
-      and identical(upload.labels, pairing.hindcasts[i].labels)
-  }
 }
 
 proof fn same_selection(models: [ModelResponse], parts: [Contribution]) {

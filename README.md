@@ -71,7 +71,7 @@ The reply has `years`, `downloads` with each selected file once, and `models`. E
 |-|-|
 | `does_not_cover_season` | Doesn't cover the whole season in a year for which it could be used |
 | `over_limit` | Is a forecast, but newer ones fill the model's limit |
-| `too_few_years` | Is a forecast, but neither it nor any other has hindcasts for `min_years` years |
+| `too_few_years` | Is a forecast, but none whose model has a limit above 0 has hindcasts for `min_years` years |
 | `missing_hindcasts` | Is a forecast that lacks hindcasts for its `missing_years` |
 | `no_forecast` | Is from an earlier year, and no forecast of its model was selected |
 | `other_version`, `other_start_month` | Is from an earlier year, and no selected forecast matches it |
@@ -93,11 +93,12 @@ The reply has `years`, `downloads` with each selected file once, and `models`. E
   the stored labels, size and SHA-256, and the run's own path.
 - Each of a model's runs is either selected or excluded, and never both.
 - Each reason is true, and `missing_years` has just the years that the forecast lacks. But for
-  `nearer_hindcast`, the proof only says that the run could have served for one of the years.
+  `nearer_hindcast`, the proof only says that the run could have served for one of the years. And
+  where the table says that a run is from an earlier year, that part is only tested.
 
-The proof about an empty outlook supposes that no run starts before 1900, and the one about
-`does_not_cover_season` that no run's months begin before the month of its start. The next list
-covers both.
+The proofs about an empty outlook and `too_few_years` suppose that no run starts before 1900, and
+the one about `does_not_cover_season` that no run's months begin before the month of its start. The
+next list covers both.
 
 **Proved** of every route that changes the stored data, and also checked on each change:
 - Only an admin changes a model. A run is added by a contributor or an admin in their own name, is

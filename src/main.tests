@@ -408,6 +408,29 @@ test "an outlook needs ten years unless the analyst says otherwise" with scenari
   })
 }
 
+test "a year isn't historical until its season has ended" with scenarios {
+  with_server(() => {
+    admin = admin_with_model()
+    for year in 2024..=2027 {
+      labels = "CFS v2 {year}-01-05 {year}-01 {year + 1}-12"
+      expect upload(admin, labels, "rain").status() == 201
+    }
+
+    // It's 09:00 UTC on 1 March 2027, so that year's February is over, and its March isn't.
+    february = "/outlook?first_month=2028-02&last_month=2028-02"
+    to_march = "/outlook?first_month=2028-02&last_month=2028-03"
+    expect admin.get("{february}&min_years=1").json_at("years") == "[2025,2026,2027]"
+    reply = admin.get("{to_march}&min_years=1&to_year=2027")
+    expect reply.json_at("years") == "[2025,2026]"
+    expect reply.text_at("models.0.excluded.0.reason") == "year_not_used"
+    expect admin.get("{to_march}&min_years=3").text_at("models.0.excluded.3.reason")
+      == "too_few_years"
+
+    move_clock(-10h)
+    expect admin.get("{february}&min_years=1").json_at("years") == "[2025,2026]"
+  })
+}
+
 test "an impossible season or range of years is refused" with scenarios {
   with_server(() => {
     admin = log_in("boss")

@@ -29,10 +29,11 @@ fn show(_: SignedIn<Text>, request: Request, query: OutlookQuery) -> Response {
   season = season_of(first_month, last_month)
     else fail error.bad_request("A season has 1 to 12 months.", code: "bad_season")
   error.check(from_year <= to_year, "to_year is before from_year.", code: "years_reversed")
+  today = time.date(Clock.now())
 
   // The JSON can be long, so it's written inside the read, where other requests get their turns.
   body = database.read(request, state => {
-    json.encode(respond(state, season, YearsWanted { min_years, from_year, to_year }))
+    json.encode(respond(state, season, YearsWanted { min_years, from_year, to_year }, today))
   })
 
   http.json(200, body)

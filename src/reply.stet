@@ -8,7 +8,7 @@ import ./exclusions { Exclusion, exclusions_from, Reason }
 import ./outlook { assemble, Contribution, Outlook }
 import ./pairing { is_forecast, is_paired, Pairing, run_ids, uses_run }
 import ./runs { RunResponse }
-import ./season { covers_whole_season, Season }
+import ./season { covers_whole_season, has_ended, Season }
 import ./state { State }
 import ./stored { stored_archive, stored_limits }
 import ./years { YearsWanted }
@@ -40,11 +40,12 @@ data ExclusionResponse {
   missing_years: List<Int>?,
 }
 
-pub fn respond(state: State, season: Season, wanted: YearsWanted) -> OutlookResponse {
+pub fn respond(state: State, season: Season, wanted: YearsWanted, today: Date) -> OutlookResponse {
   claim result.first_month == season.first_month and result.last_month == season.last_month
   claim result.shows(assemble(stored_archive(state, season), stored_limits(state), wanted))
 
   // The spec's rules once more, from the analyst's side: of the stored runs that the reply names.
+  claim every year in result.years { has_ended(season, year, today) }
   claim every model in result.models {
     state.models.row(model.name) is some(stored)
       and model.forecasts.size <= stored.run_limit

@@ -1,5 +1,5 @@
 // The months that an outlook is for, and which runs cover them.
-import time { YearMonth }
+import time { Date, YearMonth }
 import ./labels { Labels }
 
 // A season has 1 to 12 months, so that the same season in another year never overlaps it.
@@ -46,6 +46,12 @@ pub fn Season.is_covered_earlier(self, run: Labels) -> Bool {
   // If it covers the season at all, it covers the first one that begins during the run.
   first_year = Int(run.first_month.year)
   [first_year, first_year + 1].any(year => year < @year() and @is_covered(run, year))
+}
+
+// The season of `year` is over, so there's real rainfall to compare a hindcast with.
+pub spec fn has_ended(season: Season, year: Int, today: Date) -> Bool {
+  (first, last) = (Int(season.first_month.month), Int(season.last_month.month))
+  (if first <= last { year } else { year + 1 }, last) < (Int(today.year), Int(today.month))
 }
 
 // What `is_covered` means, stated a calendar month at a time.

@@ -18,6 +18,7 @@
    its own.
 3. All models use the same set of historical years, and no forecast comes without hindcasts. The
    years are all different, lie in the range that was asked for, and number at least `min_years`.
+   Each one's season has ended.
 4. No model contributes more forecasts than its limit, or the same one twice. A usable forecast is
    never passed over for an older one, and an outlook is empty only if no forecast is usable.
 5. Every run is either in the outlook or excluded with a true reason.

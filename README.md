@@ -55,13 +55,13 @@ hundred MB of memory.
 2. Its **hindcast** for an earlier year has the same model, version and starting month, starts as
    many months ahead of that year's season, and covers it. If there are several, the one that starts
    on the nearest day of the month is used, and then the earlier one.
-3. The **years** are all those, from `from_year` through `to_year`, that every selected forecast has
-   a hindcast for. There have to be `min_years` of them. If the newest forecasts share too few, some
-   give way. The service tries starting from each model's newest forecast that has enough years. One
-   forecast of each other model joins it, newest first, if enough years would be left. The try with
-   the most models wins, and then the one that started from the newer forecast. More forecasts then
-   join it in the same way, up to their limits. That isn't a full search. To insist on a period, give
-   its two ends, and its length as `min_years`.
+3. The **years** are all those, from `from_year` through `to_year`, whose season has ended (in UTC)
+   and that every selected forecast has a hindcast for. There have to be `min_years` of them. If the
+   newest forecasts share too few, some give way. The service tries starting from each model's
+   newest forecast that has enough years. One forecast of each other model joins it, newest first,
+   if enough years would be left. The try with the most models wins, and then the one that started
+   from the newer forecast. More forecasts then join it in the same way, up to their limits. That
+   isn't a full search. To insist on a period, give its two ends, and its length as `min_years`.
 4. Each model contributes its newest forecasts that have all those years, up to its `run_limit`.
 
 The reply has `years`, `downloads` with each selected file once, and `models`. Each model has its
@@ -83,7 +83,7 @@ The reply has `years`, `downloads` with each selected file once, and `models`. E
 - A forecast is only paired with hindcasts of its own model, version and starting month.
 - Every selected run covers the whole season, in its own year.
 - Every forecast has one hindcast for each of the same past years. Those are all different, lie
-  from `from_year` through `to_year`, and number at least `min_years`.
+  from `from_year` through `to_year`, and number at least `min_years`. Each one's season has ended.
 - No model contributes more forecasts than its limit, or the same one twice. A forecast that has
   hindcasts for all the years is left out only if the limit is filled by ones that start later, or
   on the same day with a greater id.

@@ -10,7 +10,7 @@ pub table Reason        | message: Str {
 
   // These are for a forecast, which is a run that covers the season in the outlook's year.
   over_limit            | "The model's limit leaves no room for it after its newer forecasts."
-  too_few_years         | "It has hindcasts for fewer of the wanted years than min_years."
+  too_few_years         | "It has hindcasts for fewer than min_years of the wanted years whose season has ended."
   missing_hindcasts     | "It lacks a hindcast of its version and starting month for some of the years."
 
   // These are for a run that covers the season in an earlier year.

@@ -8,13 +8,15 @@ import ./labels { earliest_year }
 import ./reply { respond }
 import ./season { season_of }
 import ./state { database }
-import ./years { Year, YearCount, YearsWanted }
+import ./years { YearCount, YearsWanted }
 
 pub fn add_routes(edit router: http.Router<Text>) {
   // The largest outlook has over a million pairs: 100 forecasts from each of 100 models, with a
   // hindcast for every year since 1900.
   router.with(http.Options { memory: 1 << 30 }, group => group.read("GET /outlook", show))
 }
+
+type Year = Int where earliest_year <= it <= 9999
 
 data OutlookQuery is http.Query {
   first_month: YearMonth,

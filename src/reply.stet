@@ -42,7 +42,9 @@ data ExclusionResponse {
 
 pub fn respond(state: State, season: Season, wanted: YearsWanted, today: Date) -> OutlookResponse {
   claim result.first_month == season.first_month and result.last_month == season.last_month
-  claim result.shows(assemble(stored_archive(state, season), stored_limits(state), wanted))
+  claim result.shows(
+    assemble(stored_archive(state, season), stored_limits(state), wanted.in_the_past(season, today))
+  )
 
   // The spec's rules once more, from the analyst's side: of the stored runs that the reply names.
   claim every year in result.years { has_ended(season, year, today) }
@@ -71,7 +73,7 @@ pub fn respond(state: State, season: Season, wanted: YearsWanted, today: Date) -
   }
 
   archive = stored_archive(state, season)
-  outlook = assemble(archive, stored_limits(state), wanted)
+  outlook = assemble(archive, stored_limits(state), wanted.in_the_past(season, today))
   (years, parts) = (outlook.years, outlook.contributions)
   models = parts.map(part => describe_model(archive, part, years))
   prove every i in 0..models.size {

@@ -48,6 +48,13 @@ pub fn Season.is_covered_earlier(self, run: Labels) -> Bool {
   [first_year, first_year + 1].any(year => year < @year() and @is_covered(run, year))
 }
 
+pub fn Season.last_year_ended(self, today: Date) -> Int {
+  claim every year: Int { has_ended(self, year, today) == (year <= result) }
+
+  months_since = month_number(today.year_month()) - month_number(@last_month)
+  @year() + (months_since - 1).floor_div(12)
+}
+
 // The season of `year` is over, so there's real rainfall to compare a hindcast with.
 pub spec fn has_ended(season: Season, year: Int, today: Date) -> Bool {
   (first, last) = (Int(season.first_month.month), Int(season.last_month.month))

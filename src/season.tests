@@ -20,3 +20,9 @@ test "a season that crosses New Year belongs to the year in which it begins" {
   year = each(1998..=2000)
   expect covers_summer("1999-11-15 1999-11 2000-04", year) == (year == 1999)
 }
+
+test "such a season has ended once its last month has, in the next year" {
+  summer = samples.season("2030-12", "2031-02")
+  expect summer.last_year_ended(month("2027-02").last_day()) == 2025
+  expect summer.last_year_ended(month("2027-03").first_day()) == 2026
+}

@@ -4,17 +4,28 @@
 // are too few, some forecasts have to give way. Finding the years that suit the most models is
 // NP-hard, so this tries starting from each model's years in turn, and keeps the best trial. That
 // stops one model with an odd history from shutting out all the others.
+import time { Date }
 import ./archive { Archive, Run }
 import ./labels { earliest_year }
 import ./pairing { forecasts_of, has_hindcast, has_hindcasts, is_forecast, is_newer }
+import ./season { has_ended, Season }
 
 pub data ModelLimit { model: Text, run_limit: Size }
 
-pub type Year = Int where earliest_year <= it <= 9999
 pub type YearCount = Int where it >= 1
 
 // An outlook needs at least `min_years` years, all from `from_year` through `to_year`.
-pub data YearsWanted { min_years: YearCount, from_year: Year, to_year: Year }
+pub data YearsWanted { min_years: YearCount, from_year: Int, to_year: Int }
+
+// Leaves out the years whose season hasn't ended, which a run of over a year can cover.
+pub fn YearsWanted.in_the_past(self, season: Season, today: Date) -> YearsWanted {
+  claim result.min_years == @min_years and result.from_year == @from_year
+  claim every year: Int {
+    (year <= result.to_year) == (year <= @to_year and has_ended(season, year, today))
+  }
+
+  YearsWanted { ..self, to_year: min(@to_year, season.last_year_ended(today)) }
+}
 
 // The years ascend, so none of them counts twice toward `min_years`.
 pub spec fn YearsWanted.accepts(self, years: [Int]) -> Bool {

@@ -1,8 +1,9 @@
 #!/usr/bin/env python3
-"""Runs the built server at its limits: the largest file, and the largest outlook.
+"""Runs the built server at its limits: the largest file, the largest outlook, and several at once.
 
 Usage: slow/limits.py PROGRAM. It takes a few minutes, and needs 17 GiB of temporary disk space.
 """
+import contextlib
 import hashlib
 import http.client
 import json
@@ -16,6 +17,7 @@ from concurrent.futures import ThreadPoolExecutor
 
 MAX_FILE_BYTES = 16 << 30
 MODELS = [f"m{number}" for number in range(100)]
+OUTLOOK = "/outlook?first_month=2027-02&last_month=2027-04"
 UPLOAD = "/runs?model={}&version=v1&start={}&first_month={}&last_month={}"
 
 
@@ -75,34 +77,57 @@ def check_largest_outlook(client):
     one_more = UPLOAD.format("m0", "2020-01-01", "2020-01", "2020-06")
     assert client.call("POST", one_more, b"rain", status=409)["error"] == "too_many_runs"
 
-    outlook = client.call("GET", "/outlook?first_month=2027-02&last_month=2027-04")
+    outlook = client.call("GET", OUTLOOK)
     assert outlook["years"] == list(range(1901, 2027))
     assert [len(model["forecasts"]) for model in outlook["models"]] == [100] * 100
     excluded = sum(len(model["excluded"]) for model in outlook["models"])
     assert len(outlook["downloads"]) + excluded == 100_000
 
 
-def main(program):
+def check_outlooks_at_once(client):
+    """An outlook that can be had alone can also be had while three others are asked for."""
+    alone = client.open("GET", OUTLOOK).read()
+    with ThreadPoolExecutor(4) as pool:
+        for _ in range(10):
+            replies = pool.map(lambda _: client.open("GET", OUTLOOK).read(), range(4))
+            assert all(reply == alone for reply in replies)
+
+
+@contextlib.contextmanager
+def serve(program, **settings):
     with socket.create_server(("127.0.0.1", 0)) as probe:
         port = probe.getsockname()[1]
+    settings |= {"PORT": str(port), "ADMIN_NAME": "boss", "ADMIN_PASSWORD": "a long password"}
+    server = subprocess.Popen(
+        [program], env=os.environ | settings, stdout=subprocess.PIPE, stderr=subprocess.DEVNULL
+    )
+    try:
+        assert server.stdout.readline(), "the server didn't start"
+        yield Client(port)
+    finally:
+        server.terminate()
+        server.wait()
+
+
+def run_check(check, client):
+    began = time.monotonic()
+    check(client)
+    print(f"{check.__name__} passed in {time.monotonic() - began:.0f} s")
+
+
+def main(program):
     with tempfile.TemporaryDirectory() as folder:
-        settings = {"PORT": str(port), "DATA": f"{folder}/data"}
-        settings |= {"ADMIN_NAME": "boss", "ADMIN_PASSWORD": "a long password"}
-        server = subprocess.Popen(
-            [program], env=os.environ | settings, stdout=subprocess.PIPE, stderr=subprocess.DEVNULL
-        )
-        try:
-            assert server.stdout.readline(), "the server didn't start"
-            client = Client(port)
+        with serve(program, DATA=f"{folder}/data") as client:
             for model in MODELS:
                 client.call("PUT", f"/models/{model}", '{"run_limit":100}', status=201)
-            for check in [check_largest_file, check_largest_outlook]:
-                began = time.monotonic()
-                check(client)
-                print(f"{check.__name__} passed in {time.monotonic() - began:.0f} s")
-        finally:
-            server.terminate()
-            server.wait()
+            run_check(check_largest_file, client)
+            run_check(check_largest_outlook, client)
+
+        # The same 100,000 runs on a small server, with more usual limits.
+        with serve(program, DATA=f"{folder}/data", STET_MEMORY="512M") as client:
+            for model in MODELS:
+                client.call("PUT", f"/models/{model}", '{"run_limit":4}')
+            run_check(check_outlooks_at_once, client)
 
 
 main(sys.argv[1])

@@ -47,8 +47,9 @@ Each role may also do what those before it may: `analyst`, `contributor`, `admin
 | `GET /healthz` | anyone | Whether the server is ready |
 
 It holds up to 100 models, with limits of up to 100 forecasts, and 100,000 runs. A file may have
-16 GiB, and one member's files 1 TiB. At those limits an outlook takes 1 to 10 seconds and a few
-hundred MB of memory.
+16 GiB, and one member's files 1 TiB. At those limits an outlook takes about 1 to 20 seconds and a
+few hundred MB of memory. Two are worked out at a time, and one that has waited a minute for its turn
+gets 429.
 
 ## How an outlook is chosen
 1. A **forecast** is a run that covers every day of the season, so it starts by the first day.
@@ -121,7 +122,7 @@ change. They say nothing of a request that panics or runs out of time or memory.
   restart, or when the clock goes back), that a start in the future is refused, sign-in and who may
   read, a download's bytes, requests that race, and uploads through crashes, power failures and disk
   faults.
-- On the built server: a kill (test/run.stet), and the largest file and outlook (slow/limits.py,
-  which is run by hand).
+- On the built server: a kill (test/run.stet), and the largest file, the largest and slowest
+  outlooks, and four at once in 512 MB (slow/limits.py, which is run by hand).
 
 Nothing checks that a file's contents match its labels.

@@ -1,9 +1,10 @@
 #!/usr/bin/env python3
-"""Runs the built server at its limits: the largest file, the largest outlook, and several at once.
+"""Runs the built server at its limits: the largest file, and outlooks from 100,000 runs.
 
 Usage: slow/limits.py PROGRAM. It takes a few minutes, and needs 17 GiB of temporary disk space.
 """
 import contextlib
+import datetime
 import hashlib
 import http.client
 import json
@@ -18,7 +19,7 @@ from concurrent.futures import ThreadPoolExecutor
 MAX_FILE_BYTES = 16 << 30
 MODELS = [f"m{number}" for number in range(100)]
 OUTLOOK = "/outlook?first_month=2027-02&last_month=2027-04"
-UPLOAD = "/runs?model={}&version=v1&start={}&first_month={}&last_month={}"
+UPLOAD = "/runs?model={}&version={}&start={}&first_month={}&last_month={}"
 
 
 class Client:
@@ -43,7 +44,7 @@ class Client:
 
 
 def check_largest_file(client):
-    path = UPLOAD.format("m0", "2020-01-01", "2020-01", "2020-06")
+    path = UPLOAD.format("m0", "v1", "2020-01-01", "2020-01", "2020-06")
     client.open("POST", path, status=413, size=MAX_FILE_BYTES + 1)
 
     chunk = os.urandom(1 << 20)
@@ -67,14 +68,15 @@ def upload_thousand_runs(client, model):
     for month in range(5, 9):
         for year, day in starts:
             first_month = f"{year}-{month:02}"
-            path = UPLOAD.format(model, f"{first_month}-{day:02}", first_month, f"{year + 1}-06")
+            start = f"{first_month}-{day:02}"
+            path = UPLOAD.format(model, "v1", start, first_month, f"{year + 1}-06")
             client.call("POST", path, b"rain", status=201, connection=connection)
 
 
 def check_largest_outlook(client):
     with ThreadPoolExecutor(16) as pool:
         list(pool.map(lambda model: upload_thousand_runs(client, model), MODELS))
-    one_more = UPLOAD.format("m0", "2020-01-01", "2020-01", "2020-06")
+    one_more = UPLOAD.format("m0", "v1", "2020-01-01", "2020-01", "2020-06")
     assert client.call("POST", one_more, b"rain", status=409)["error"] == "too_many_runs"
 
     outlook = client.call("GET", OUTLOOK)
@@ -91,6 +93,23 @@ def check_outlooks_at_once(client):
         for _ in range(10):
             replies = pool.map(lambda _: client.open("GET", OUTLOOK).read(), range(4))
             assert all(reply == alone for reply in replies)
+
+
+def upload_daily_runs(client, year):
+    connection = client.connect()
+    for day in range(365):
+        start = datetime.date(year, 1, 1) + datetime.timedelta(day)
+        for version in ["a" * 64, "b" * 64]:
+            path = UPLOAD.format("m" * 64, version, start, f"{start:%Y-%m}", "2200-12")
+            client.call("POST", path, b"rain", status=201, connection=connection)
+
+
+def check_slowest_outlook(client):
+    """Each run lasts for centuries, so it's a forecast with 30 hindcasts to choose from a year."""
+    client.call("PUT", "/models/" + "m" * 64, '{"run_limit":100}', status=201)
+    with ThreadPoolExecutor(16) as pool:
+        list(pool.map(lambda year: upload_daily_runs(client, year), range(1900, 2027)))
+    assert client.call("GET", OUTLOOK)["years"] == list(range(1901, 2027))
 
 
 @contextlib.contextmanager
@@ -128,6 +147,9 @@ def main(program):
             for model in MODELS:
                 client.call("PUT", f"/models/{model}", '{"run_limit":4}')
             run_check(check_outlooks_at_once, client)
+
+        with serve(program, DATA=f"{folder}/daily") as client:
+            run_check(check_slowest_outlook, client)
 
 
 main(sys.argv[1])

@@ -3,6 +3,7 @@ import error
 import json
 import time { YearMonth }
 import server/http { Request, Response, SignedIn }
+import server/slots
 import server/verbs { Verbs }
 import ./labels { earliest_year }
 import ./reply { respond }
@@ -10,10 +11,15 @@ import ./season { season_of }
 import ./state { database }
 import ./years { YearCount, YearsWanted }
 
+// Outlooks wait their turn, since a few at once can use up the memory and so make each other fail.
+const max_at_once = 2
+
 pub fn add_routes(edit router: http.Router<Text>) {
   // The largest outlook has over a million pairs: 100 forecasts from each of 100 models, with a
-  // hindcast for every year since 1900.
-  router.with(http.Options { memory: 1 << 30 }, group => group.read("GET /outlook", show))
+  // hindcast for every year since 1900. Without a time limit of its own, a request may use only
+  // `cpu` when the server is busy. With one, it may use 40 times that.
+  limits = http.Options { memory: 1 << 30, time_limit: 2m, cpu: 3s }
+  router.with(limits, group => group.read("GET /outlook", show))
 }
 
 type Year = Int where earliest_year <= it <= 9999
@@ -31,12 +37,13 @@ fn show(_: SignedIn<Text>, request: Request, query: OutlookQuery) -> Response {
   season = season_of(first_month, last_month)
     else fail error.bad_request("A season has 1 to 12 months.", code: "bad_season")
   error.check(from_year <= to_year, "to_year is before from_year.", code: "years_reversed")
+  wanted = YearsWanted { min_years, from_year, to_year }
   today = time.date(Clock.now())
 
   // The JSON can be long, so it's written inside the read, where other requests get their turns.
-  body = database.read(request, state => {
-    json.encode(respond(state, season, YearsWanted { min_years, from_year, to_year }, today))
-  })
+  body = slots.run_when_free("outlooks", () => max_at_once, 1m, () => {
+    database.read(request, state => json.encode(respond(state, season, wanted, today)))
+  }) else fail error.new(429, "Too many outlooks are waiting. Try again soon.", code: "busy")
 
   http.json(200, body)
 }

@@ -81,7 +81,8 @@ The reply has `years`, `downloads` with each selected file once, and `models`. E
 
 ## What's proved, and what's tested
 **Proved** of an outlook, from the stored rows to the reply's fields, for any runs and any season:
-- A forecast is only paired with hindcasts of its own model, version and starting month.
+- A forecast is only paired with hindcasts of its own model, version and starting month. Of several
+  for one year, it gets the nearest, as in step 2.
 - Every selected run covers the whole season, in its own year.
 - Every forecast has one hindcast for each of the same past years. Those are all different, lie
   from `from_year` through `to_year`, and number at least `min_years`. Each one's season has ended.
@@ -115,8 +116,8 @@ change. They say nothing of a request that panics or runs out of time or memory.
 
 **Only tested:**
 - Against a plain version of the rules, on generated runs that start from October to February:
-  which years are chosen, including who gives way when the newest forecasts share too few; that the
-  nearest of several hindcasts is used; and that no exclusion is listed twice.
+  which years are chosen, including who gives way when the newest forecasts share too few, and that
+  no exclusion is listed twice.
 - On a simulated server: that valid requests are accepted, reading the query and writing the JSON,
   an exclusion's version, start and message, that a later upload gets a greater id (also after a
   restart, or when the clock goes back), that a start in the future is refused, sign-in and who may

@@ -47,11 +47,25 @@ pub spec fn is_hindcast(run: Labels, forecast: Labels, season: Season, year: Int
     and covers_whole_season(run, season, year)
 }
 
-// Returns the forecast's hindcast for `year`. Among several, it's the one that starts on the
-// nearest day of the month, and then the earlier one.
+// No other hindcast for `year` starts on a nearer day of the month, or as near and earlier.
+pub spec fn Archive.is_nearest(self, chosen: Run, forecast: Run, year: Int) -> Bool {
+  every run in @runs {
+    if is_hindcast(run.labels, forecast.labels, @season, year) {
+      days_apart(chosen, forecast) < days_apart(run, forecast)
+        or (days_apart(chosen, forecast) == days_apart(run, forecast)
+          and chosen.labels.start.day <= run.labels.start.day)
+    }
+  }
+}
+
+spec fn days_apart(a: Run, b: Run) -> Int { (Int(a.labels.start.day) - b.labels.start.day).abs() }
+
+// Returns the forecast's nearest hindcast for `year`.
 pub fn Archive.hindcast(self, forecast: Run, year: Int) -> Run? {
   claim if result is some(found) {
-    @runs.has(found) and is_hindcast(found.labels, forecast.labels, @season, year)
+    @runs.has(found)
+      and is_hindcast(found.labels, forecast.labels, @season, year)
+      and @is_nearest(found, forecast, year)
   }
 
   claim if result is none {

@@ -59,6 +59,7 @@ pub spec fn is_paired(archive: Archive, pairing: Pairing, years: [Int]) -> Bool 
         archive.season,
         years[i],
       )
+      and archive.is_nearest(pairing.hindcasts[i], pairing.forecast, years[i])
   }
 }
 

@@ -94,9 +94,7 @@ The reply has `years`, `downloads` with each selected file once, and `models`. E
 - The reply's pairs are the selected ones. `downloads` has exactly their files, once each, with
   the stored labels, size and SHA-256, and the run's own path.
 - Each of a model's runs is either selected or excluded, and never both.
-- Each reason is true, and `missing_years` has just the years that the forecast lacks. But for
-  `nearer_hindcast`, the proof only says that the run could have served for one of the years. And
-  where the table says that a run is from an earlier year, that part is only tested.
+- Each reason is true, and `missing_years` has just the years that the forecast lacks.
 
 The proofs about an empty outlook and `too_few_years` suppose that no run starts before 1900, and
 the one about `does_not_cover_season` that no run's months begin before the month of its start. The
@@ -119,7 +117,7 @@ change. They say nothing of a request that panics or runs out of time or memory.
   which years are chosen, including who gives way when the newest forecasts share too few, and that
   no exclusion is listed twice.
 - On a simulated server: that valid requests are accepted, reading the query and writing the JSON,
-  an exclusion's version, start and message, that a later upload gets a greater id (also after a
+  today's date, an exclusion's message, that a later upload gets a greater id (also after a
   restart, or when the clock goes back), that a start in the future is refused, sign-in and who may
   read, a download's bytes, requests that race, and uploads through crashes, power failures and disk
   faults.

@@ -67,17 +67,18 @@ spec fn Reason.is_true_of_other(
       and pairing.forecast.labels.start.month == labels.start.month
   }
 
+  is_past = season.is_covered_earlier(labels)
   match self {
     // `State.rules` lets no run be stored whose months begin before it starts.
     :does_not_cover_season => if labels.start.year_month() <= labels.first_month {
-      (has_month or not season.is_covered_earlier(labels))
-        and every year: Int { not could_serve(archive, part, run, year) }
+      (has_month or not is_past) and every year: Int { not could_serve(archive, part, run, year) }
     }
-    :no_forecast => part.pairings.size == 0
-    :other_version => part.pairings.size > 0 and not has_version
-    :other_start_month => has_version and not has_month
+    :no_forecast => is_past and part.pairings.size == 0
+    :other_version => is_past and part.pairings.size > 0 and not has_version
+    :other_start_month => is_past and has_version and not has_month
     :year_not_used => (any year: Int { could_serve(archive, part, run, year) })
       and every year in years { not could_serve(archive, part, run, year) }
+    // `is_paired` says that the one that was used in its place is the nearest.
     :nearer_hindcast => any year in years { could_serve(archive, part, run, year) }
     else => false
   }

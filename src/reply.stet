@@ -43,7 +43,12 @@ data ExclusionResponse {
 pub fn respond(state: State, season: Season, wanted: YearsWanted, today: Date) -> OutlookResponse {
   claim result.first_month == season.first_month and result.last_month == season.last_month
   claim result.shows(
-    assemble(stored_archive(state, season), stored_limits(state), wanted.in_the_past(season, today))
+    stored_archive(state, season),
+    assemble(
+      stored_archive(state, season),
+      stored_limits(state),
+      wanted.in_the_past(season, today),
+    ),
   )
 
   // The spec's rules once more, from the analyst's side: of the stored runs that the reply names.
@@ -94,10 +99,13 @@ pub fn respond(state: State, season: Season, wanted: YearsWanted, today: Date) -
   }
 }
 
-spec fn OutlookResponse.shows(self, outlook: Outlook) -> Bool {
+spec fn OutlookResponse.shows(self, archive: Archive, outlook: Outlook) -> Bool {
   @years == outlook.years
     and @models.size == outlook.contributions.size
-    and every i in 0..@models.size { @models[i].shows(outlook.contributions[i], @years) }
+    and every i in 0..@models.size {
+      @models[i].shows(outlook.contributions[i], @years)
+        and @models[i].gives_true_reasons(archive, outlook.contributions[i], @years)
+    }
 }
 
 spec fn ModelResponse.shows(self, part: Contribution, years: [Int]) -> Bool {
@@ -140,8 +148,23 @@ spec fn ForecastResponse.is_sound(
 
 spec fn ExclusionResponse.shows(self, exclusion: Exclusion) -> Bool {
   @id == exclusion.run.id
+    and @version == exclusion.run.labels.version
+    and @start == exclusion.run.labels.start
     and @reason == exclusion.reason
     and if @reason is :missing_hindcasts { @missing_years == exclusion.missing_years }
+}
+
+spec fn ModelResponse.gives_true_reasons(
+  self,
+  archive: Archive,
+  part: Contribution,
+  years: [Int],
+) -> Bool {
+  every shown in @excluded {
+    any exclusion: Exclusion {
+      shown.shows(exclusion) and exclusion.is_true(archive, part, years)
+    }
+  }
 }
 
 spec fn ModelResponse.selects(self, id: Str) -> Bool {
@@ -161,12 +184,7 @@ spec fn is_stored(state: State, file: RunResponse) -> Bool {
 fn describe_model(archive: Archive, part: Contribution, years: [Int]) -> ModelResponse {
   proved require part.is_sound(archive, years)
   claim result.shows(part, years)
-  claim every shown in result.excluded {
-    any exclusion: Exclusion {
-      shown.shows(exclusion) and exclusion.is_true(archive, part, years)
-    }
-  }
-
+  claim result.gives_true_reasons(archive, part, years)
   claim every id: Text { result.selects(id) == uses_run(part.pairings, id) }
   claim every run in archive.runs {
     if run.labels.model == part.model { result.selects(run.id) != result.excludes(run.id) }

@@ -209,6 +209,9 @@ test "a run outlasts its contributor, and only they or an admin can delete it" w
 
     right = upload(ann, january_run, "right")
     expect admin.delete("/members/{right.text_at("contributor")}").status() == 204
+    wait(72h)  // By then the store has erased what it kept of the member.
+    kill()
+    start([])
     expect bo.get(wrong.text_at("download")).status() == 404
     expect bo.get(right.text_at("download")).body == "right"
 

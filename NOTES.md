@@ -2,15 +2,23 @@
 
 ## Open questions about the spec
 1. **Does a model's limit count its hindcasts?** We count only forecasts, and each brings its
-   hindcasts along. Otherwise a longer history would mean fewer forecasts.
+   hindcasts along. Otherwise a longer history would mean fewer forecasts. So a limit of 1 with
+   30 years gives 31 files, though the spec says "no more runs than its limit".
 2. **How many historical years are enough?** The spec doesn't say, but without a minimum, one
    forecast with a single hindcast would cut every model down to that year. We ask for 10, and an
    analyst can ask for any other number.
 3. **Who gives way when the newest forecasts share too few years?** We favor keeping more models,
-   and then newer forecasts.
+   and then newer forecasts, but always keep some model's newest. That can leave out a model that
+   could have joined. If A's newest version has 2001 to 2024, B's has 1997 to 2020, and both have an
+   older one with 1993 to 2016, then `min_years=24` gives A alone. The alternative is both older ones.
 4. **What makes a run a hindcast?** The spec's labels don't say which kind a run is, so its dates
    decide. Last year's forecast can be one of this year's hindcasts.
 5. **How many hindcasts does a forecast get for one year?** One, so that all years weigh the same.
+6. **Is a forecast worth more than years of history?** We say so, down to `min_years`. One model's
+   second forecast, or a new version whose hindcasts are still being uploaded, can cut every model
+   from 30 years to 10. The alternative is to exclude that forecast, or to fix a reference period.
+7. **Should a misspelled parameter be refused?** It's ignored, so `min_year=30` gets the default of
+   10 with no warning.
 
 ## Rules that must always hold
 1. A forecast is never paired with hindcasts from another model, version or starting month.

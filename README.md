@@ -90,7 +90,7 @@ The reply has `years`, `downloads` with each selected file once, and `models`. E
   hindcasts for all the years is left out only if the limit is filled by ones that start later, or
   on the same day with a greater id.
 - An outlook is empty only if no model with a limit above 0 has a forecast with hindcasts for
-  `min_years` of the wanted years.
+  `min_years` of the wanted years whose season has ended.
 - The reply's pairs are the selected ones. `downloads` has exactly their files, once each, with
   the stored labels, size and SHA-256, and the run's own path.
 - Each of a model's runs is either selected or excluded, and never both.

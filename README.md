@@ -48,8 +48,8 @@ Each role may also do what those before it may: `analyst`, `contributor`, `admin
 
 It holds up to 100 models, with limits of up to 100 forecasts, and 100,000 runs. A file may have
 16 GiB, and one member's files 1 TiB. At those limits an outlook takes about 1 to 20 seconds and a
-few hundred MB of memory. Two are worked out at a time, and one that has waited a minute for its turn
-gets 429.
+few hundred MB of memory. Two are worked out at a time, and one that has waited a minute for its
+turn gets 429.
 
 ## How an outlook is chosen
 1. A **forecast** is a run that covers every day of the season, so it starts by the first day.

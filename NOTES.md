@@ -1,25 +1,5 @@
 # Notes
 
-## Open questions about the spec
-1. **Does a model's limit count its hindcasts?** We count only forecasts, and each brings its
-   hindcasts along. Otherwise a longer history would mean fewer forecasts. So a limit of 1 with
-   30 years gives 31 files, though the spec says "no more runs than its limit".
-2. **How many historical years are enough?** The spec doesn't say, but without a minimum, one
-   forecast with a single hindcast would cut every model down to that year. We ask for 10, and an
-   analyst can ask for any other number.
-3. **Who gives way when the newest forecasts share too few years?** We favor keeping more models,
-   and then newer forecasts, but always keep some model's newest. That can leave out a model that
-   could have joined. If A's newest version has 2001 to 2024, B's has 1997 to 2020, and both have an
-   older one with 1993 to 2016, then `min_years=24` gives A alone. The alternative is both older ones.
-4. **What makes a run a hindcast?** The spec's labels don't say which kind a run is, so its dates
-   decide. Last year's forecast can be one of this year's hindcasts.
-5. **How many hindcasts does a forecast get for one year?** One, so that all years weigh the same.
-6. **Is a forecast worth more than years of history?** We say so, down to `min_years`. One model's
-   second forecast, or a new version whose hindcasts are still being uploaded, can cut every model
-   from 30 years to 10. The alternative is to exclude that forecast, or to fix a reference period.
-7. **Should a misspelled parameter be refused?** It's ignored, so `min_year=30` gets the default of
-   10 with no warning.
-
 ## Rules that must always hold
 1. A forecast is never paired with hindcasts from another model, version or starting month.
 2. Every selected run covers the whole season: a forecast in the outlook's year, and a hindcast in
@@ -33,14 +13,30 @@
 6. A download is exactly the file that was uploaded under those labels, and an upload that was
    acknowledged is kept until its contributor or an admin deletes it.
 7. Only the team sees anything, only contributors and admins upload, and only admins set limits.
+8. On `GET /outlook`, `GET /runs` and `POST /runs`, every query parameter is either understood or
+   refused.
 
 ## Other rules
+- Those three routes answer a name that they don't take, with or without a value, with 400
+  `unknown_name` and the name in `field`. Names are compared exactly, including case, after
+  percent-decoding. An empty piece, as after a trailing `&`, isn't a name, but `=3` is refused. 401
+  and 403 come first, and a refused upload stores nothing.
+- A model's limit counts forecasts only, and each brings its hindcasts along. So a limit of 1 with
+  30 years gives 31 files.
+- `min_years` is 10 unless the analyst gives another number.
+- The search for years favors more models, and then newer forecasts, but always keeps some model's
+  newest. So it can leave out a model that an older version would have let in. An analyst who wants
+  those versions names the period.
+- Dates alone decide what's a hindcast, so last year's forecast can be one of this year's. A
+  forecast gets one for each year.
+- A forecast is worth more than years of history, down to `min_years`. Otherwise a December start
+  would be lost whenever its hindcasts are one year out of step with January's.
 - A season has 1 to 12 months. One that crosses New Year belongs to the year in which it begins.
 - An outlook isn't saved. It's worked out from the runs and limits of that moment, even for a season
   in the past, so keep the reply to have a record of it.
 - An outlook with no usable forecast is a 200 with no downloads, and still gives its reasons.
 - Each forecast is judged alone, so a model may contribute forecasts of two versions. If they start
-  on the same day, the later upload counts as the newer.
+  on the same day, the later upload counts as the newer, whatever its version.
 - A run that's over a year long may be both a forecast and another forecast's hindcast. If it's
   selected as either, it isn't listed as excluded.
 - A limit of 0 leaves a model out, and its hindcasts then have no effect on the years.

@@ -46,6 +46,9 @@ Each role may also do what those before it may: `analyst`, `contributor`, `admin
 | `POST /logout`, `PUT /me/password` | analyst | The second takes `{"old_password", "new_password"}` |
 | `GET /healthz` | anyone | Whether the server is ready |
 
+`GET /outlook`, `GET /runs` and `POST /runs` refuse a parameter that they don't take, such as
+`min_year`, with 400 `unknown_name` and the name in `field`.
+
 It holds up to 100 models, with limits of up to 100 forecasts, and 100,000 runs. A file may have
 16 GiB, and one member's files 1 TiB. At those limits an outlook takes about 1 to 20 seconds and a
 few hundred MB of memory. Two are worked out at a time, and one that has waited a minute for its
@@ -116,11 +119,11 @@ change. They say nothing of a request that panics or runs out of time or memory.
 - Against a plain version of the rules, on generated runs that start from October to February:
   which years are chosen, including who gives way when the newest forecasts share too few, and that
   no exclusion is listed twice.
-- On a simulated server: that valid requests are accepted, reading the query and writing the JSON,
-  today's date, an exclusion's message, that a later upload gets a greater id (also after a
-  restart, or when the clock goes back), that a start in the future is refused, sign-in and who may
-  read, a download's bytes, requests that race, and uploads through crashes, power failures and disk
-  faults.
+- On a simulated server: that valid requests are accepted, reading the query and refusing its
+  unknown names, writing the JSON, today's date, an exclusion's message, that a later upload gets a
+  greater id (also after a restart, or when the clock goes back), that a start in the future is
+  refused, sign-in and who may read, a download's bytes, requests that race, and uploads through
+  crashes, power failures and disk faults.
 - On the built server: a kill (test/run.stet), and the largest file, the largest and slowest
   outlooks, and four at once in 512 MB (slow/limits.py, which is run by hand).
 

@@ -6,7 +6,8 @@ import tasks
 import server/access_test { Customer }
 import server/request_search
 import server/scenarios {
-  Reply, TestClient, anonymous, as_user, kill, move_clock, power_loss, start, wait,
+  Reply, TestClient, anonymous, as_user, count_writes_containing, kill, move_clock, power_loss,
+  start, wait,
 }
 
 fn with_server(scenario: fn()) {
@@ -449,6 +450,130 @@ test "an impossible season or range of years is refused" with scenarios {
     ] {
       expect admin.get(path).status() == 400
     }
+  })
+}
+
+// Model A has a limit of 2, and B of 1. Each starts on 1 January of 1991 to 2020 and of 2026, and A
+// also on 1 December of 2010 to 2019 and of 2025. Returns the admin.
+fn admin_with_two_models() -> TestClient {
+  admin = log_in("boss")
+  for (model, limit) in [("A", 2), ("B", 1)] {
+    expect set_limit(admin, model, limit).status() == 201
+    for year in List.filled_by(30, i => 1991 + i) + [2026] {
+      expect upload(admin, "{model} 1 {year}-01-01 {year}-01 {year}-07", "rain").status() == 201
+    }
+  }
+
+  for year in List.filled_by(10, i => 2010 + i) + [2025] {
+    expect upload(admin, "A 1 {year}-12-01 {year}-12 {year + 1}-06", "rain").status() == 201
+  }
+
+  admin
+}
+
+const autumn_2026 = "/outlook?first_month=2026-02&last_month=2026-04"
+
+fn forecast_starts(outlook: Reply, model: Int) -> List<Text> {
+  forecasts = "models.{model}.forecasts"
+  List.filled_by(outlook.int_at("{forecasts}.size"), i => outlook.text_at("{forecasts}.{i}.start"))
+}
+
+fn expect_unknown_name(reply: Reply, name: Str) {
+  expect reply.status() == 400
+  expect reply.text_at("error") == "unknown_name" and reply.text_at("field") == name
+}
+
+test "one forecast shortens every model's history, unless min_years prevents it" with scenarios {
+  with_server(() => {
+    admin = admin_with_two_models()
+    short = admin.get(autumn_2026)
+    expect short.status() == 200
+    expect short.json_at("years") == json.encode(List.filled_by(10, i => 2011 + i))
+    expect forecast_starts(short, 0) == ["2026-01-01", "2025-12-01"]
+    expect forecast_starts(short, 1) == ["2026-01-01"]
+    expect admin.get("{autumn_2026}&").body == short.body
+
+    long = admin.get("{autumn_2026}&min_years=30")
+    expect long.status() == 200
+    expect long.json_at("years") == json.encode(List.filled_by(30, i => 1991 + i))
+    for model in 0..2 { expect forecast_starts(long, model) == ["2026-01-01"] }
+    expect long.text_at("models.0.excluded.10.start") == "2025-12-01"
+    expect long.text_at("models.0.excluded.10.reason") == "missing_hindcasts"
+    expect admin.get("{autumn_2026}&min%5Fyears=30").body == long.body
+    expect admin.get("{autumn_2026}&&min_years=30&&").body == long.body
+  })
+}
+
+test "an outlook is refused if its query has a name that it doesn't take" with scenarios {
+  with_server(() => {
+    admin = admin_with_two_models()
+    for (extra, name) in [
+      ("min_year=30", "min_year"),
+      ("Min_Years=30", "Min_Years"),
+      ("min_years=30&model=A", "model"),
+      ("verbose", "verbose"),
+      ("verbose=", "verbose"),
+      ("min%5Fyear=30", "min_year"),
+      ("min%255Fyears=30", "min%5Fyears"),
+      ("min_years%3D30", "min_years=30"),
+      ("min_years%20=30", "min_years "),
+      ("?min_years=30", "?min_years"),
+      ("min%_years=30", "min%_years"),
+    ] {
+      expect_unknown_name(admin.get("{autumn_2026}&{extra}"), name)
+    }
+
+    expect_unknown_name(admin.get("/outlook?frist_month=2026-02&last_month=2026-04"), "frist_month")
+    for extra in ["=30", "min_years%FF=30"] {
+      expect admin.get("{autumn_2026}&{extra}").text_at("error") == "unknown_name"
+    }
+
+    expect admin.get("{autumn_2026}&min_year=30").body
+      == admin.put("/models/A", `{"run_limit":2,"min_year":30}`).body
+    expect anonymous().get("{autumn_2026}&min_year=30").status() == 401
+  })
+}
+
+test "a list of runs refuses an unknown name, and the other routes ignore one" with scenarios {
+  with_server(() => {
+    admin = admin_with_two_models()
+    expect_unknown_name(admin.get("/runs?modle=B"), "modle")
+    expect anonymous().get("/runs?modle=B").status() == 401
+
+    first = admin.get("/runs?model=B&limit=30")
+    last = admin.get("/runs?model=B&limit=30&from={first.text_at("next")}")
+    expect first.int_at("runs.size") == 30 and last.int_at("runs.size") == 1
+    expect last.text_at("runs.0.start") == "2026-01-01"
+    expect admin.get("/runs?").int_at("runs.size") == 73
+
+    run = "/runs/{last.text_at("runs.0.id")}"
+    for path in ["/models", "/members", run, "{run}/file"] {
+      expect admin.get("{path}?modle=B").status() == 200
+    }
+
+    expect admin.delete("{run}?modle=B").status() == 204
+  })
+}
+
+test "an upload with an unknown name is refused after 401 and 403, and stores nothing"
+    with scenarios {
+  with_server(() => {
+    admin = admin_with_two_models()
+    ann = new_member(admin, "ann", :analyst)
+    bo = new_member(admin, "bo", :contributor).with_header("idempotency-key", "one key")
+    right = "/runs?model=B&version=1&start=2021-01-01&first_month=2021-01&last_month=2021-07"
+    wrong = "{right}&member=3"
+
+    expect_unknown_name(bo.call_with_bytes("POST", wrong, "third member"), "member")
+    expect ann.call_with_bytes("POST", wrong, "third member").status() == 403
+    expect anonymous().call_with_bytes("POST", wrong, "third member").status() == 401
+    expect ann.get("/runs?model=B").int_at("runs.size") == 31
+    expect count_writes_containing("third member") == 0
+
+    // The refusal didn't use up the idempotency key.
+    expect bo.call_with_bytes("POST", right, "third member").status() == 201
+    expect ann.get("/runs?model=B").int_at("runs.size") == 32
+    expect count_writes_containing("third member") > 0
   })
 }
 

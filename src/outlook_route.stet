@@ -2,10 +2,11 @@
 import error
 import json
 import time { YearMonth }
-import server/http { Request, Response, SignedIn }
+import server/http { Later, Request, Response, SignedIn }
 import server/slots
 import server/verbs { Verbs }
 import ./labels { earliest_year }
+import ./query { read_query }
 import ./reply { respond }
 import ./season { season_of }
 import ./state { database }
@@ -32,8 +33,9 @@ data OutlookQuery is http.Query {
   to_year: Year = 9999,
 }
 
-fn show(_: SignedIn<Text>, request: Request, query: OutlookQuery) -> Response {
-  OutlookQuery { first_month, last_month, min_years, from_year, to_year } = query
+fn show(_: SignedIn<Text>, request: Request, query: Later<OutlookQuery>) -> Response {
+  OutlookQuery { first_month, last_month, min_years, from_year, to_year } =
+    read_query(request, query)
   season = season_of(first_month, last_month)
     else fail error.bad_request("A season has 1 to 12 months.", code: "bad_season")
   error.check(from_year <= to_year, "to_year is before from_year.", code: "years_reversed")

@@ -3,10 +3,11 @@ import error
 import json { Json }
 import time { Date, YearMonth }
 import server/attachments
-import server/http { Request, Response, SignedIn }
+import server/http { Later, Request, Response, SignedIn }
 import server/rules
 import server/verbs { Verbs }
 import ./labels { Labels, Name }
+import ./query { read_query }
 import ./roles { check_role, Contributor, Role }
 import ./state { database, identity, max_runs, State, Upload }
 
@@ -83,7 +84,13 @@ fn check_new_run(state: State, labels: Labels, now: Moment) {
 }
 
 // The labels are in the query string, and the body is the file.
-fn receive(contributor: Contributor, edit out: http.Stream, request: Request, labels: Labels) {
+fn receive(
+  contributor: Contributor,
+  edit out: http.Stream,
+  request: Request,
+  query: Later<Labels>,
+) {
+  labels = read_query(request, query)
   attachments.receive(
     request,
     rules.caller(contributor.caller),
@@ -130,7 +137,8 @@ data RunsResponse { runs: List<RunResponse>, next: Text? }
 RunsResponse is Json { writes_null = true }
 
 // Lists runs by model, version and start date.
-fn list(_: SignedIn<Text>, request: Request, wanted: Wanted) -> RunsResponse {
+fn list(_: SignedIn<Text>, request: Request, query: Later<Wanted>) -> RunsResponse {
+  wanted = read_query(request, query)
   database.read(request, state => {
     var rows = state.uploads.all_by(it => it.identity)
     if wanted.model is some(model) { rows = rows.under(model) }

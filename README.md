@@ -122,8 +122,8 @@ change. They say nothing of a request that panics or runs out of time or memory.
 - On a simulated server: that valid requests are accepted, reading the query and refusing its
   unknown names, writing the JSON, today's date, an exclusion's message, that a later upload gets a
   greater id (also after a restart, or when the clock goes back), that a start in the future is
-  refused, sign-in and who may read, a download's bytes, requests that race, and uploads through
-  crashes, power failures and disk faults.
+  refused, sign-in and who may read, a download's bytes, requests that race, the 429 after a
+  minute's wait, and uploads through crashes, power failures and disk faults.
 - On the built server: a kill (test/run.stet), and the largest file, the largest and slowest
   outlooks, and four at once in 512 MB (slow/limits.py, which is run by hand).
 

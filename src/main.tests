@@ -1,5 +1,6 @@
 // These tests run the real server on a simulated network, disk and clock.
 import codec
+import error
 import json
 import sha256
 import tasks
@@ -9,10 +10,11 @@ import server/scenarios {
   Reply, TestClient, anonymous, as_user, count_writes_containing, kill, move_clock, power_loss,
   start, wait,
 }
+import server/verbs { Verbs }
 
-fn with_server(scenario: fn()) {
-  scenarios.run(main, settings: ["ADMIN_NAME=boss", "ADMIN_PASSWORD=boss password"], scenario)
-}
+const admin_settings: [Str] = ["ADMIN_NAME=boss", "ADMIN_PASSWORD=boss password"]
+
+fn with_server(scenario: fn()) { scenarios.run(main, settings: admin_settings, scenario) }
 
 fn log_in(name: Str) -> TestClient {
   as_user(name)
@@ -574,6 +576,60 @@ test "an upload with an unknown name is refused after 401 and 403, and stores no
     expect bo.call_with_bytes("POST", right, "third member").status() == 201
     expect ann.get("/runs?model=B").int_at("runs.size") == 32
     expect count_writes_containing("third member") > 0
+  })
+}
+
+// An outlook takes no simulated time, so this stands in for one that takes 70 seconds.
+fn hold_a_turn(_: http.SignedIn<Text>) {
+  _ = slots.run_when_free("outlooks", () => 2, 1s, () => tasks.sleep(70s))
+    else fail error.conflict("no turn was free")
+}
+
+// Serves the real routes, and `hold_a_turn`.
+fn main_with_slow_route() -> u8 {
+  {
+    with saved_state.Store = database.open(), slots.Slots = slots.SlotTable.new() {
+      members.add_admin_from_env("ADMIN_NAME", "ADMIN_PASSWORD", database, Role.admin.rank)
+      http.serve(
+        "127.0.0.1",
+        8090,
+        http.Config { staff_role: Role.admin.rank },
+        sign_in,
+        http.coded_errors,
+        router => {
+          add_routes(edit router)
+          router.with(
+            http.Options { time_limit: 2m },
+            group => group.read("GET /slow", hold_a_turn),
+          )
+        },
+        store: database.upkeep(),
+      )
+    }
+  } catch _ {
+    return 1
+  }
+
+  0
+}
+
+test "an outlook that has waited a minute for its turn gets 429, and later ones are served"
+    with scenarios {
+  scenarios.run(main_with_slow_route, settings: admin_settings, () => {
+    admin = admin_with_two_models().with_timeout(2m)
+    alone = admin.get(autumn_2026)
+
+    // Both turns are taken for 70 s, so one outlook would have to wait for 62 s, and one for 58.
+    calls = [(0s, "/slow"), (0s, "/slow"), (8s, autumn_2026), (12s, autumn_2026)]
+    replies = tasks.map_index(calls.size, i => {
+      wait(calls[i].0)
+      admin.get(calls[i].1)
+    })
+
+    expect replies.map(reply => reply.status()) == [204, 204, 429, 200]
+    expect replies[2].text_at("error") == "busy"
+    expect replies[3].body == alone.body
+    expect admin.get(autumn_2026).body == alone.body
   })
 }
 

@@ -125,6 +125,7 @@ change. They say nothing of a request that panics or runs out of time or memory.
   refused, sign-in and who may read, a download's bytes, requests that race, the 429 after a
   minute's wait, and uploads through crashes, power failures and disk faults.
 - On the built server: a kill (test/run.stet), and the largest file, the largest and slowest
-  outlooks, and four at once in 512 MB (slow/limits.py, which is run by hand).
+  outlooks, four at once in 512 MB, and so many at once that some get 429 (slow/limits.py, which is
+  run by hand).
 
 Nothing checks that a file's contents match its labels.

@@ -1,5 +1,5 @@
 #!/usr/bin/env python3
-"""Runs the built server at its limits: the largest file, and outlooks from 100,000 runs.
+"""Runs the built server at its limits: the largest file, outlooks from 100,000 runs, and overload.
 
 Usage: slow/limits.py PROGRAM. It takes a few minutes, and needs 17 GiB of temporary disk space.
 """
@@ -8,6 +8,7 @@ import datetime
 import hashlib
 import http.client
 import json
+import math
 import os
 import socket
 import subprocess
@@ -112,6 +113,30 @@ def check_slowest_outlook(client):
     assert client.call("GET", OUTLOOK)["years"] == list(range(1901, 2027))
 
 
+def check_busy_reply(client):
+    """Of more outlooks than a minute has room for, each is whole or gets 429 after that minute."""
+    began = time.monotonic()
+    alone = client.open("GET", OUTLOOK).read()
+    count = 2 * math.ceil(120 / (time.monotonic() - began))  # two minutes' work, two at a time
+
+    def ask(_):
+        connection, asked = client.connect(), time.monotonic()
+        connection.request("GET", OUTLOOK, headers=client.headers)
+        response = connection.getresponse()
+        status, body, waited = response.status, response.read(), time.monotonic() - asked
+        if status == 200:
+            assert body == alone, body[:200]
+        else:
+            assert (status, json.loads(body)["error"]) == (429, "busy"), (status, body)
+            assert waited >= 60, waited
+        return status
+
+    with ThreadPoolExecutor(count) as pool:
+        statuses = list(pool.map(ask, range(count)))
+    assert set(statuses) == {200, 429}, statuses
+    assert client.open("GET", OUTLOOK).read() == alone
+
+
 @contextlib.contextmanager
 def serve(program, **settings):
     with socket.create_server(("127.0.0.1", 0)) as probe:
@@ -150,6 +175,7 @@ def main(program):
 
         with serve(program, DATA=f"{folder}/daily") as client:
             run_check(check_slowest_outlook, client)
+            run_check(check_busy_reply, client)
 
 
 main(sys.argv[1])

@@ -52,7 +52,12 @@ Each role may also do what those before it may: `analyst`, `contributor`, `admin
 It holds up to 100 models, with limits of up to 100 forecasts, and 100,000 runs. A file may have
 16 GiB, and one member's files 1 TiB. At those limits an outlook takes about 1 to 20 seconds and a
 few hundred MB of memory. Two are worked out at a time, and one that has waited a minute for its
-turn gets 429.
+turn gets 429 `busy`.
+
+Two more limits:
+- Repeating an upload with its `idempotency-key` after the run was deleted replays the old reply
+  and stores nothing. Use a new key to upload it again.
+- A removed member's download may run on for some seconds.
 
 ## How an outlook is chosen
 1. A **forecast** is a run that covers every day of the season, so it starts by the first day.
@@ -67,6 +72,11 @@ turn gets 429.
    from the newer forecast. More forecasts then join it in the same way, up to their limits. That
    isn't a full search. To insist on a period, give its two ends, and its length as `min_years`.
 4. Each model contributes its newest forecasts that have all those years, up to its `run_limit`.
+
+**One forecast can shorten every model's history,** since a forecast is worth more than years, down
+to `min_years`. A second forecast with only 10 years of hindcasts, or a new version whose hindcasts
+are still being uploaded, can cut all the models from 30 years to 10. `min_years` prevents that:
+with `min_years=30`, that forecast is excluded instead.
 
 The reply has `years`, `downloads` with each selected file once, and `models`. Each model has its
 `forecasts` with their `hindcasts`, and its other runs under `excluded`, each with a `reason`:

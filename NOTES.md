@@ -9,15 +9,19 @@
    Each one's season has ended.
 4. No model contributes more forecasts than its limit, or the same one twice. A usable forecast is
    never passed over for an older one, and an outlook is empty only if no forecast is usable.
-5. Every run is either in the outlook or excluded with a true reason.
+5. Every run that isn't withdrawn is either in the outlook or excluded with a true reason.
 6. A download is exactly the file that was uploaded under those labels, and an upload that was
    acknowledged is kept until its contributor or an admin deletes it.
-7. Only the team sees anything, only contributors and admins upload, and only admins set limits.
-8. On `GET /outlook`, `GET /runs` and `POST /runs`, every query parameter is either understood or
-   refused.
+7. Only the team sees anything, only contributors and admins upload, and only admins set limits or
+   delete an issued outlook.
+8. On `GET /outlook`, `GET /runs`, `POST /runs`, `GET /issued` and `POST /issued`, every query
+   parameter is either understood or refused.
+9. Until an admin deletes it, an issued outlook's `outlook` never changes, and each of its downloads
+   gives the bytes that were uploaded, whatever else happens, including races and crashes.
+10. A withdrawn run is never in a new outlook, and is kept only while an issued outlook uses it.
 
 ## Other rules
-- Those three routes answer a name that they don't take, with or without a value, with 400
+- Those five routes answer a name that they don't take, with or without a value, with 400
   `unknown_name` and the name in `field`. Names are compared exactly, including case, after
   percent-decoding. An empty piece, as after a trailing `&`, isn't a name, but `=3` is refused. 401
   and 403 come first, and a refused upload stores nothing.
@@ -32,22 +36,30 @@
 - A forecast is worth more than years of history, down to `min_years`. Otherwise a December start
   would be lost whenever its hindcasts are one year out of step with January's.
 - A season has 1 to 12 months. One that crosses New Year belongs to the year in which it begins.
-- An outlook isn't saved. It's worked out from the runs and limits of that moment, even for a season
-  in the past, so keep the reply to have a record of it.
-- An outlook with no usable forecast is a 200 with no downloads, and still gives its reasons.
+- `GET /outlook` saves nothing. It's worked out from the runs and limits of that moment, even for a
+  season in the past, so issue it to have a record of it.
+- An outlook with no usable forecast is a 200 with no downloads, and still gives its reasons. It
+  can't be issued.
+- An issued outlook is the outlook of one moment during its request. An upload or a new limit may
+  come between that moment and `issued_at`, which is when it was saved.
+- An issued outlook's name is formed and compared like a model's. Its id is never reused.
+- An issued outlook uses only the runs in its `downloads`. One that it lists as excluded can be
+  deleted for good.
+- A withdrawn run still counts toward the 100,000 runs and its contributor's space, and keeps its
+  model from being deleted.
 - Each forecast is judged alone, so a model may contribute forecasts of two versions. If they start
   on the same day, the later upload counts as the newer, whatever its version.
 - A run that's over a year long may be both a forecast and another forecast's hindcast. If it's
   selected as either, it isn't listed as excluded.
 - A limit of 0 leaves a model out, and its hindcasts then have no effect on the years.
-- A model, a version and a start date name one run, and a second upload gets 409. So ensemble
-  members that start on one day go in one file. To correct a run, delete it and upload it again,
-  which gives it a new id.
+- A model, a version and a start date name one run that isn't withdrawn, and a second upload gets
+  409. So ensemble members that start on one day go in one file. To correct a run, delete it and
+  upload it again, which gives it a new id.
 - A model has to be registered before its runs are uploaded. Models and versions are compared
   exactly, including case. Each has 1 to 64 ASCII letters, digits, dots, hyphens or underscores, and
   begins with a letter or a digit.
 - An upload is refused if its file is empty, it starts before 1900 or on a date that no time zone has
   reached, or its months begin before the month of its start.
-- A removed member's runs stay. An admin may remove anyone but themselves. To change a role or
-  replace a forgotten password, remove the member and add them again, after which only an admin can
-  delete their earlier runs.
+- A removed member's runs and issued outlooks stay. An admin may remove anyone but themselves. To
+  change a role or replace a forgotten password, remove the member and add them again, after which
+  only an admin can delete their earlier runs.

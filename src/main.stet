@@ -10,8 +10,10 @@ import server/config
 import server/http
 import server/members
 import server/saved_state
+import server/saved_state_disk
 import server/slots
 import ./accounts
+import ./issued
 import ./models
 import ./outlook_route
 import ./roles { Role }
@@ -23,6 +25,7 @@ fn add_routes(edit router: http.Router<Text>) {
   models.add_routes(edit router)
   runs.add_routes(edit router)
   outlook_route.add_routes(edit router)
+  issued.add_routes(edit router)
   router.health("/healthz", () => true)
 }
 
@@ -47,8 +50,8 @@ fn main() {
 
   // Check the settings first, since opening the data may upgrade it, and that can't be undone.
   http_config.validate(host)
-  with saved_state.Store = database.open(saved_state.Options { files: quotas }),
-      slots.Slots = slots.SlotTable.new() {
+  with slots.Slots = slots.SlotTable.new(),
+      saved_state.Store = saved_state_disk.open(database, saved_state.Options { files: quotas }) {
     members.add_admin_from_env("ADMIN_NAME", "ADMIN_PASSWORD", database, Role.admin.rank)
     cores.each(config.core_count(port), _ => {
       http.serve(

@@ -579,6 +579,135 @@ test "an upload with an unknown name is refused after 401 and 403, and stores no
   })
 }
 
+data Team { admin: TestClient, contributor: TestClient, analyst: TestClient }
+
+// Models A and B have a limit of 1, and the contributor's runs of 1 January 2015 to 2026.
+fn team_with_runs() -> Team {
+  admin = log_in("boss")
+  (ann, bo) = (new_member(admin, "ann", :analyst), new_member(admin, "bo", :contributor))
+  for model in ["A", "B"] {
+    expect set_limit(admin, model, 1).status() == 201
+    for year in 2015..=2026 {
+      _ = upload_to_july(bo, model, "{year}-01-01", "{model} {year}")
+    }
+  }
+
+  Team { admin, contributor: bo, analyst: ann }
+}
+
+// Uploads a run of version 1 that covers January to July, and returns its id.
+fn upload_to_july(client: TestClient, model: Str, day: Str, contents: Str) -> Text {
+  run = upload(client, "{model} 1 {day} {day[..4]}-01 {day[..4]}-07", contents)
+  expect run.status() == 201
+  run.text_at("id")
+}
+
+const since_2016 = "first_month=2026-02&last_month=2026-04&from_year=2016"
+
+fn try_issue(client: TestClient, name: Str, query: Str = since_2016) -> Reply {
+  client.call_with_bytes("POST", "/issued?name={name}&{query}", "")
+}
+
+// Returns the issued outlook's id.
+fn issue(client: TestClient, name: Str, query: Str = since_2016) -> Text {
+  reply = try_issue(client, name, query)
+  expect reply.status() == 201
+  reply.text_at("id")
+}
+
+// Returns one field of each item in a reply's list.
+fn column(reply: Reply, list: Str, field: Str) -> List<Text> {
+  List.filled_by(reply.int_at("{list}.size"), i => reply.text_at("{list}.{i}.{field}"))
+}
+
+fn issued_ids(client: TestClient) -> List<Text> { column(client.get("/issued"), "issued", "id") }
+
+fn expect_conflict(reply: Reply, code: Str) {
+  expect reply.status() == 409 and reply.text_at("error") == code
+}
+
+test "any member issues an outlook, and the latest is listed first" with scenarios {
+  with_server(() => {
+    Team { admin, contributor, analyst } = team_with_runs()
+    expect analyst.get("/issued").body == `{"issued":[]}`
+    first = try_issue(analyst, "FMA-2026")
+    members = admin.get("/members")
+    ann_at = column(members, "members", "name").find("ann") else panic("Ann is a member")
+    expect first.status() == 201 and first.text_at("issued_at").starts_with("2027-03-01T09:0")
+    expect first.body
+      == `{"id":`
+        + first.json_at("id")
+        + `,"name":"FMA-2026",`
+        + `"issued_by":`
+        + members.json_at("members.{ann_at}.id")
+        + ","
+        + `"issued_at":`
+        + first.json_at("issued_at")
+        + ","
+        + `"first_month":"2026-02","last_month":"2026-04",`
+        + `"min_years":10,"from_year":2016,"to_year":9999}`
+
+    // Names are compared exactly, and the order doesn't depend on the clock.
+    move_clock(-1h)
+    second = try_issue(
+      contributor,
+      "fma-2026",
+      "first_month=2026-03&last_month=2026-05&min_years=3&to_year=2020",
+    )
+    expect second.int_at("min_years") == 3
+    expect second.int_at("from_year") == 1900 and second.int_at("to_year") == 2020
+    expect analyst.get("/issued").body == `{"issued":[` + "{second.body},{first.body}]}"
+  })
+}
+
+test "an outlook that can't be issued is refused, and nothing is saved" with scenarios {
+  with_server(() => {
+    ann = team_with_runs().analyst
+    x = issue(ann, "FMA-2026")
+    expect_conflict(try_issue(ann, "FMA-2026"), "duplicate_name")
+    expect_conflict(try_issue(ann, "x", "{since_2016}&min_years=11"), "empty_outlook")
+    for name in ["min_year", "outlook", "Name"] {
+      expect_unknown_name(try_issue(ann, "x", "{since_2016}&{name}=3"), name)
+    }
+
+    unnamed = ann.call_with_bytes("POST", "/issued?{since_2016}", "")
+    for reply in [unnamed] + ["", "-a", "a%20b", "a".repeat(65)].map(bad => try_issue(ann, bad)) {
+      expect reply.status() == 400 and reply.text_at("field") == "name"
+    }
+
+    for query in [
+      "first_month=2026-02",
+      "first_month=2026-02&last_month=2026-13",
+      "first_month=2026-02&last_month=2027-02",
+      "{since_2016}&min_years=0",
+      "{since_2016}&to_year=2015",
+      "{since_2016}&to_year=10000",
+    ] {
+      reply = try_issue(ann, "x", query)
+      expect reply.status() == 400 and reply.body == ann.get("/outlook?{query}").body
+    }
+
+    expect try_issue(anonymous(), "x").status() == 401
+    expect anonymous().get("/issued?name=x").status() == 401
+    expect_unknown_name(ann.get("/issued?name=x"), "name")
+    expect issued_ids(ann) == [x]
+  })
+}
+
+test "a repeated issue gets the first reply, even if the outlook is now empty" with scenarios {
+  with_server(() => {
+    Team { admin, analyst, .. } = team_with_runs()
+    keyed = analyst.with_header("idempotency-key", "one key")
+    first = try_issue(keyed, "FMA-2026")
+    expect first.status() == 201 and try_issue(keyed, "FMA-2026").body == first.body
+    for model in ["A", "B"] { expect set_limit(admin, model, 0).status() == 200 }
+    repeat = try_issue(keyed, "FMA-2026")
+    expect repeat.status() == 201 and repeat.body == first.body
+    expect_conflict(try_issue(keyed, "other"), "key_reused")
+    expect issued_ids(analyst) == [first.text_at("id")]
+  })
+}
+
 // An outlook takes no simulated time, so this stands in for one that takes 70 seconds.
 fn hold_a_turn(_: http.SignedIn<Text>) {
   _ = slots.run_when_free("outlooks", () => 2, 1s, () => tasks.sleep(70s))
@@ -588,7 +717,7 @@ fn hold_a_turn(_: http.SignedIn<Text>) {
 // Serves the real routes, and `hold_a_turn`.
 fn main_with_slow_route() -> u8 {
   {
-    with saved_state.Store = database.open(), slots.Slots = slots.SlotTable.new() {
+    with slots.Slots = slots.SlotTable.new(), saved_state.Store = saved_state_disk.open(database) {
       members.add_admin_from_env("ADMIN_NAME", "ADMIN_PASSWORD", database, Role.admin.rank)
       http.serve(
         "127.0.0.1",
@@ -642,6 +771,7 @@ fn set_up_team(name: Str) -> Customer {
   expect set_limit(admin, "{name}-unused", 1).status() == 201
   upload_yearly(contributor, "{name} v1", "01-05", [2001, 2027])
   expect analyst.get("{autumn}&min_years=1").status() == 200
+  _ = issue(analyst, name, "first_month=2027-02&last_month=2027-04&min_years=1")
   change =
     json.object().put("old_password", "{name}-spare password").put("new_password", "only mine now")
   expect new_member(admin, "{name}-spare", :analyst).put("/me/password", change.finish()).status()
@@ -649,8 +779,8 @@ fn set_up_team(name: Str) -> Customer {
   Customer {
     people: [admin, contributor, analyst],
     refused: [
-      (contributor, "POST PUT DELETE /* except /login /logout /me/password /runs/*"),
-      (analyst, "POST PUT DELETE /* except /login /logout /me/password"),
+      (contributor, "POST PUT DELETE /* except /login /logout /me/password /issued /runs/*"),
+      (analyst, "POST PUT DELETE /* except /login /logout /me/password /issued"),
     ],
   }
 }

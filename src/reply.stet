@@ -99,6 +99,11 @@ pub fn respond(state: State, season: Season, wanted: YearsWanted, today: Date) -
   }
 }
 
+// Returns the number of pairs of a forecast and a hindcast.
+pub fn OutlookResponse.pair_count(self) -> Int {
+  @models.sum(model => model.forecasts.sum(forecast => forecast.hindcasts.size))
+}
+
 spec fn OutlookResponse.shows(self, archive: Archive, outlook: Outlook) -> Bool {
   @years == outlook.years
     and @models.size == outlook.contributions.size

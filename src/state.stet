@@ -1,9 +1,9 @@
 // The stored data, and the rules that every change to it has to pass.
-import time { Date }
+import time { Date, YearMonth }
 import server/attachments
 import server/saved_state { Tx }
 import server/store
-import ./labels { earliest_year, Labels }
+import ./labels { earliest_year, Labels, Name }
 import ./roles { Role }
 
 // The most forecasts that a model may contribute to one outlook. 0 leaves the model out.
@@ -28,11 +28,37 @@ pub fn identity(labels: Labels) -> (Text, Text, Date) {
   (labels.model, labels.version, labels.start)
 }
 
+// Who put an outlook on record, and what they asked for. `issued_by` is a member's id.
+pub data Issued {
+  name: Name,
+  issued_by: Text,
+  issued_at: Moment,
+  first_month: YearMonth,
+  last_month: YearMonth,
+  min_years: Int,
+  from_year: Int,
+  to_year: Int,
+}
+
+pub data IssuedIndexes { name: store.Index<Text> }
+
+pub IssuedIndexes is store.Indexes<Text, Issued> {
+  fn add_keys(edit self, _id: Text, issued: Issued) { @name.add_unique(issued.name) }
+}
+
+// An issued outlook's reply, and the ids of its downloads in their order. The reply is kept as it
+// was written, so that no later release can reword it. With its exclusions it can have 90 MB, which
+// is more than one change may write unless it's compressed.
+pub data SavedOutlook { run_ids: List<Text>, gzipped_json: List<u8> }
+
 // The whole team may read every row, so none is `Private`.
 pub type State {
   pub models: store.Table<Text, Model> = store.Table(),  // by name
   // by the run's id
   pub uploads: store.Table<Text, Upload, store.InMemory, UploadIndexes> = store.Table(),
+  // These two are by the issued outlook's id. The outlooks themselves wouldn't fit in memory.
+  pub issued: store.Table<Text, Issued, store.InMemory, IssuedIndexes> = store.Table(),
+  pub outlooks: store.Table<Text, SavedOutlook, store.OnDisk> = store.Table(),
 }
 
 pub State is store.Tables
@@ -45,13 +71,15 @@ pub const database = saved_state.Database<State>.new()
 
 pub const max_models = 100
 pub const max_runs = 100_000
+pub const max_issued = 1_000
 
 pub State is saved_state.Stored {
   keeps_members = true
   keeps_files = true
 
   fn rules(before: State, after: State, edit tx: Tx) {
-    State { models, uploads } = after  // A new table won't compile until it's listed here.
+    // A new table won't compile until it's listed here.
+    State { models, uploads, issued, outlooks } = after
 
     is_admin = tx.role >= Role.admin.rank
     kept_only_admin = tx.keeps_rule(
@@ -98,12 +126,32 @@ pub State is saved_state.Stored {
     kept_has_model = tx.keeps_rule("a run's model is registered", has_model and leaves_no_runs)
     proved require kept_has_model
 
-    // A proof starts from any state at all, so these two are proved of one that's within the limit.
+    is_on_record = issued.all_changes(before.issued, (id, was, now) => match (was, now) {
+      (none, some(added)) => added.issued_by == tx.user_id and outlooks.has(id)
+      (some(_), none) => is_admin and not outlooks.has(id)
+      _ => false
+    })
+
+    is_fixed = outlooks.all_changes(before.outlooks, (id, was, now) => match (was, now) {
+      (none, some(_)) => issued.has(id) and not before.issued.has(id)
+      (some(_), none) => before.issued.has(id) and not issued.has(id)
+      _ => false
+    })
+
+    kept_is_on_record = tx.keeps_rule(
+      "an outlook is issued whole in a member's own name, deleted by an admin, and never edited",
+      is_on_record and is_fixed,
+    )
+    proved require kept_is_on_record
+
+    // A proof starts from any state at all, so these are proved of one that's within the limit.
     tx.guard_rule("there are at most 100 models", models.size() <= max_models)
     tx.guard_rule("there are at most 100,000 runs", uploads.size() <= max_runs)
+    tx.guard_rule("there are at most 1,000 issued outlooks", issued.size() <= max_issued)
     if not tx.skips_proof {
       proved require if before.models.size() <= max_models { models.size() <= max_models }
       proved require if before.uploads.size() <= max_runs { uploads.size() <= max_runs }
+      proved require if before.issued.size() <= max_issued { issued.size() <= max_issued }
     }
   }
 }

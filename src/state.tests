@@ -8,6 +8,10 @@ fn is_allowed(member: Str, role: Role, make_edit: fn(edit State)) -> Bool {
   var before = State {}
   add_model(edit before, "CFS")
   add_run(edit before, "1", "CFS", "ann")
+  is_allowed_from(before, member, role, make_edit)
+}
+
+fn is_allowed_from(before: State, member: Str, role: Role, make_edit: fn(edit State)) -> Bool {
   var after = copy before, tx = saved_state.fake_tx(member, Moment.epoch(), role: role.rank)
   make_edit(edit after)
   saved_state.run_rules(before, after, edit tx)
@@ -74,4 +78,66 @@ fn may_add(dates: Str, contents: Str) -> Bool {
   is_allowed("ann", :contributor, state => {
     state.uploads.put("2", sample_upload("CFS v2 {dates}", "ann", contents))
   })
+}
+
+fn sample_issued(name: Name, issued_by: Str) -> Issued {
+  Issued {
+    name,
+    issued_by,
+    issued_at: Moment.epoch(),
+    first_month: samples.month("2027-02"),
+    last_month: samples.month("2027-04"),
+    min_years: 1,
+    from_year: 1900,
+    to_year: 9999,
+  }
+}
+
+fn issue(edit state: State, id: Str, issued_by: Str, run_ids: List<Text>) {
+  state.issued.put(id, sample_issued(id, issued_by))
+  state.outlooks.put(id, SavedOutlook { run_ids, gzipped_json: [] })
+}
+
+fn delete_issued(edit state: State, id: Str) {
+  state.issued.remove(id)
+  state.outlooks.remove(id)
+}
+
+// Returns a State in which Cy has issued X, which uses Ann's run 1 and not her run 2.
+fn state_with_issued() -> State {
+  var state = State {}
+  add_model(edit state, "CFS")
+  for id in ["1", "2"] { add_run(edit state, id, "CFS", "ann") }
+  issue(edit state, "X", "cy", ["1"])
+  state
+}
+
+fn may_admin(before: State, make_edit: fn(edit State)) -> Bool {
+  is_allowed_from(before, "boss", :admin, make_edit)
+}
+
+test "any member issues an outlook in their own name, and only an admin deletes one" {
+  (before, role) = (state_with_issued(), each(Role.all))
+  expect is_allowed_from(before, "cy", role, state => issue(edit state, "Y", "cy", ["1"]))
+  expect not is_allowed_from(before, "bo", role, state => issue(edit state, "Y", "cy", ["1"]))
+  expect is_allowed_from(before, "cy", role, state => delete_issued(edit state, "X"))
+    == (role is :admin)
+}
+
+test "an issued outlook is saved and deleted whole, and is never edited" {
+  before = state_with_issued()
+  other = SavedOutlook { run_ids: ["1"], gzipped_json: [1] }
+  expect not may_admin(before, state => state.issued.put("Y", sample_issued("Y", "boss")))
+  expect not may_admin(before, state => state.outlooks.put("Y", other))
+  expect not may_admin(before, state => state.issued.remove("X"))
+  expect not may_admin(before, state => state.outlooks.remove("X"))
+  expect not may_admin(before, state => state.issued.put("X", sample_issued("renamed", "cy")))
+  expect not may_admin(before, state => state.outlooks.put("X", other))
+}
+
+test "there are at most 1,000 issued outlooks" {
+  count = each(1_000, 1_001)
+  expect is_allowed("cy", :analyst, state => {
+    for i in 0..count { issue(edit state, "X{i}", "cy", ["1"]) }
+  }) == (count == 1_000)
 }

@@ -1,0 +1,35 @@
+// Gets an outlook ready to be saved, or says why it can't be issued.
+import error
+import gzip
+import json
+import ./reply { OutlookResponse }
+import ./state { SavedOutlook }
+
+const max_pairs = 50_000
+
+pub type Draft = ready(SavedOutlook) | empty | too_large
+
+pub fn draft_of(reply: OutlookResponse) -> Draft {
+  if reply.downloads.is_empty() { return :empty }
+  if reply.pair_count() > max_pairs { return :too_large }
+  run_ids = reply.downloads.map(file => copy file.id)
+  :ready(SavedOutlook { run_ids, gzipped_json: compress(json.encode(reply)) })
+}
+
+// Fails with 409 if the outlook can't be issued.
+pub fn Draft.outlook(self) -> SavedOutlook {
+  match self {
+    :ready(outlook) => outlook
+    :empty => fail error.conflict("No forecast is selected.", code: "empty_outlook")
+    :too_large => fail error.conflict(
+      "The outlook has over 50,000 pairs of a forecast and a hindcast.",
+      code: "too_large",
+    )
+  }
+}
+
+fn compress(text: Str) -> List<u8> {
+  var packed = List<u8>()
+  gzip.Compressor.new(:gzip).compress_to(chunk => packed.extend(chunk), pack => pack(text))
+  packed
+}

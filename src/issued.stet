@@ -1,0 +1,94 @@
+// The routes that put an outlook on record, and read it back.
+import error
+import format { Flat }
+import json { Json }
+import time { YearMonth }
+import server/http { Later, Request, Response, SignedIn }
+import server/verbs { Verbs }
+import ./draft { Draft, draft_of }
+import ./labels { Name }
+import ./outlook_route { in_turn, outlook_limits, OutlookQuery }
+import ./query { read_query, refuse_query }
+import ./reply { respond }
+import ./state { database, Issued, max_issued, SavedOutlook, State }
+
+pub fn add_routes(edit router: http.Router<Text>) {
+  router.read("GET /issued", list)
+  router.with(outlook_limits, group => group.write("POST /issued", issue))
+}
+
+data Summary is Json {
+  id: Text,
+  name: Text,
+  issued_by: Text,
+  issued_at: Moment,
+  first_month: YearMonth,
+  last_month: YearMonth,
+  min_years: Int,
+  from_year: Int,
+  to_year: Int,
+}
+
+fn summarize(id: Str, issued: Issued) -> Summary {
+  Issued { name, issued_by, issued_at, first_month, last_month, min_years, from_year, to_year } =
+    issued
+  Summary { id, name, issued_by, issued_at, first_month, last_month, min_years, from_year, to_year }
+}
+
+data IssueQuery is http.Query { name: Name, outlook: Flat<OutlookQuery> }
+
+// An outlook can take many seconds, and every other write waits for a change. So it's worked out
+// first, and then saved.
+fn issue(member: SignedIn<Text>, request: Request, unread: Later<IssueQuery>) -> Response {
+  query = read_query(request, unread)
+  (season, wanted) = query.outlook.value.validate()
+  in_turn(() => {
+    today = time.date(Clock.now())
+    draft = database.read(request, state => draft_of(respond(state, season, wanted, today)))
+    save(member, request, query, draft)
+  })
+}
+
+// Every 409 comes from inside the write, so that a repeat gets its first reply whatever has
+// changed.
+fn save(member: SignedIn<Text>, request: Request, query: IssueQuery, draft: Draft) -> Response {
+  OutlookQuery { first_month, last_month, min_years, from_year, to_year } = query.outlook.value
+  database.write(request, member, (state, tx) => {
+    check_room(state, query.name)
+    outlook = draft.outlook()
+    id = tx.new_id()
+    issued = Issued {
+      name: query.name,
+      issued_by: tx.user_id,
+      issued_at: tx.now,
+      first_month,
+      last_month,
+      min_years,
+      from_year,
+      to_year,
+    }
+
+    state.issued.insert(id, issued)
+    state.outlooks.insert(id, outlook)
+    http.json_of(201, summarize(id, issued))
+  })
+}
+
+fn check_room(state: State, name: Str) {
+  if state.issued.count_by(it => it.name, name) > 0 {
+    fail error.conflict("An issued outlook has this name.", code: "duplicate_name")
+  }
+
+  if state.issued.size() >= max_issued {
+    fail error.conflict("There are too many issued outlooks.", code: "too_many_issued")
+  }
+}
+
+data IssuedResponse is Json { issued: List<Summary> }
+
+// Ids are in the order of issue.
+fn list(_: SignedIn<Text>, request: Request) -> IssuedResponse {
+  refuse_query(request)
+  rows = database.state().issued.all().reversed().to_list()
+  IssuedResponse { issued: rows.map(((id, issued)) => summarize(id, issued)) }
+}

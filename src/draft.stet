@@ -1,7 +1,7 @@
 // Gets an outlook ready to be saved, or says why it can't be issued.
 import error
-import gzip
 import json
+import ./packing { compress }
 import ./reply { OutlookResponse }
 import ./state { SavedOutlook }
 
@@ -26,10 +26,4 @@ pub fn Draft.outlook(self) -> SavedOutlook {
       code: "too_large",
     )
   }
-}
-
-fn compress(text: Str) -> List<u8> {
-  var packed = List<u8>()
-  gzip.Compressor.new(:gzip).compress_to(chunk => packed.extend(chunk), pack => pack(text))
-  packed
 }

@@ -6,6 +6,7 @@ import time { YearMonth }
 import server/http { Later, Request, Response, SignedIn }
 import server/verbs { Verbs }
 import ./draft { Draft, draft_of }
+import ./packing { decompress }
 import ./labels { Name }
 import ./outlook_route { in_turn, outlook_limits, OutlookQuery }
 import ./query { read_query, refuse_query }
@@ -14,6 +15,7 @@ import ./state { database, Issued, max_issued, SavedOutlook, State }
 
 pub fn add_routes(edit router: http.Router<Text>) {
   router.read("GET /issued", list)
+  router.stream("GET /issued/:id", show)
   router.with(outlook_limits, group => group.write("POST /issued", issue))
 }
 
@@ -91,4 +93,19 @@ fn list(_: SignedIn<Text>, request: Request) -> IssuedResponse {
   refuse_query(request)
   rows = database.state().issued.all().reversed().to_list()
   IssuedResponse { issued: rows.map(((id, issued)) => summarize(id, issued)) }
+}
+
+// The outlook is sent as it's unpacked, so that many readers at once don't use up the memory.
+fn show(_: SignedIn<Text>, edit out: http.Stream, request: Request, id: Str) {
+  (fields, gzipped_json) = database.read(request, state => {
+    summary = summarize(id, error.found(state.issued.get(id)))
+    outlook = state.outlooks.get(id) else panic("it's saved with its summary")
+    (json.encode(summary), outlook.gzipped_json)
+  })
+
+  out.send_with(http.json(200, ""), to => {
+    to.add(fields.trim_suffix("}") + `,"outlook":`)
+    decompress(gzipped_json, chunk => to.add(chunk))
+    to.add("}")
+  })
 }

@@ -708,6 +708,54 @@ test "a repeated issue gets the first reply, even if the outlook is now empty" w
   })
 }
 
+// Returns the id of the model's run that starts on `day`.
+fn run_id(client: TestClient, model: Str, day: Str) -> Text {
+  runs = client.get("/runs?model={model}")
+  at = column(runs, "runs", "start").find(day) else panic("no run starts on that day")
+  runs.text_at("runs.{at}.id")
+}
+
+fn saved_outlook(client: TestClient, id: Str) -> Text {
+  client.get("/issued/{id}").json_at("outlook")
+}
+
+test "an issued outlook stays as it was, whatever happens to runs, limits and members"
+    with scenarios {
+  with_server(() => {
+    Team { admin, contributor, analyst } = team_with_runs()
+    summary = try_issue(analyst, "FMA-2026")
+    path = "/issued/{summary.text_at("id")}"
+    outlook = analyst.get("/outlook?{since_2016}")
+    issued = analyst.get(path)
+    expect issued.status() == 200
+      and issued.header("content-type") == outlook.header("content-type")
+    expect issued.body == summary.body.trim_suffix("}") + `,"outlook":` + outlook.body + "}"
+    expect outlook.json_at("years") == json.encode(List.filled_by(10, i => 2016 + i))
+    expect outlook.int_at("downloads.size") == 22
+    for model in 0..2 {
+      expect column(outlook, "models.{model}.excluded", "start") == ["2015-01-01"]
+      expect column(outlook, "models.{model}.excluded", "reason") == ["year_not_used"]
+    }
+
+    expect anonymous().get(path).status() == 401
+    expect analyst.get("/issued/unknown").status() == 404
+
+    _ = upload_to_july(contributor, "A", "2026-01-15", "newer")
+    excluded = run_id(analyst, "A", "2015-01-01")
+    expect contributor.delete("/runs/{excluded}").status() == 204
+    expect analyst.get("/runs/{excluded}").status() == 404
+    expect forecast_starts(analyst.get("/outlook?{since_2016}"), 0) == ["2026-01-15"]
+    expect analyst.get(path).body == issued.body
+
+    expect set_limit(admin, "B", 0).status() == 200
+    expect admin.delete("/members/{summary.text_at("issued_by")}").status() == 204
+    wait(72h)  // By then the store has erased what it kept of the member.
+    power_loss()
+    start([])
+    expect contributor.get(path).body == issued.body
+  })
+}
+
 // An outlook takes no simulated time, so this stands in for one that takes 70 seconds.
 fn hold_a_turn(_: http.SignedIn<Text>) {
   _ = slots.run_when_free("outlooks", () => 2, 1s, () => tasks.sleep(70s))

@@ -95,12 +95,15 @@ fn list(_: SignedIn<Text>, request: Request) -> IssuedResponse {
   IssuedResponse { issued: rows.map(((id, issued)) => summarize(id, issued)) }
 }
 
+data IssuedStatus is Json { summary: Flat<Summary>, withdrawn: List<Text> }
+
 // The outlook is sent as it's unpacked, so that many readers at once don't use up the memory.
 fn show(_: SignedIn<Text>, edit out: http.Stream, request: Request, id: Str) {
   (fields, gzipped_json) = database.read(request, state => {
     summary = summarize(id, error.found(state.issued.get(id)))
     outlook = state.outlooks.get(id) else panic("it's saved with its summary")
-    (json.encode(summary), outlook.gzipped_json)
+    withdrawn = outlook.run_ids.filter(run_id => state.is_withdrawn(run_id))
+    (json.encode(IssuedStatus { summary: Flat(summary), withdrawn }), outlook.gzipped_json)
   })
 
   out.send_with(http.json(200, ""), to => {

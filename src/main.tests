@@ -198,7 +198,8 @@ test "runs are listed in pages, for all models or one" with scenarios {
     second = admin.get("/runs?model=CFS&limit=1&from={first.text_at("next")}")
     expect first.text_at("runs.0.start") == "2026-01-05"
     expect second.text_at("runs.0.start") == "2027-01-05" and second.json_at("next") == "null"
-    expect admin.get("/runs/{first.text_at("runs.0.id")}").body == first.json_at("runs.0")
+    expect admin.get("/runs/{first.text_at("runs.0.id")}").body
+      == first.json_at("runs.0").trim_suffix("}") + `,"withdrawn":false,"issued_in":[]}`
   })
 }
 
@@ -729,7 +730,8 @@ test "an issued outlook stays as it was, whatever happens to runs, limits and me
     issued = analyst.get(path)
     expect issued.status() == 200
       and issued.header("content-type") == outlook.header("content-type")
-    expect issued.body == summary.body.trim_suffix("}") + `,"outlook":` + outlook.body + "}"
+    expect issued.body
+      == summary.body.trim_suffix("}") + `,"withdrawn":[],"outlook":` + outlook.body + "}"
     expect outlook.json_at("years") == json.encode(List.filled_by(10, i => 2016 + i))
     expect outlook.int_at("downloads.size") == 22
     for model in 0..2 {
@@ -753,6 +755,81 @@ test "an issued outlook stays as it was, whatever happens to runs, limits and me
     power_loss()
     start([])
     expect contributor.get(path).body == issued.body
+  })
+}
+
+fn expect_run(client: TestClient, id: Str, is_withdrawn: Bool, issued_in: List<Text>) {
+  run = client.get("/runs/{id}")
+  expect run.json_at("withdrawn") == "{is_withdrawn}"
+  expect run.json_at("issued_in") == json.encode(issued_in)
+}
+
+test "a run that's in use is withdrawn, and can then be corrected" with scenarios {
+  with_server(() => {
+    Team { admin, contributor, analyst } = team_with_runs()
+    x = issue(analyst, "FMA-2026")
+    (x_outlook, wrong) = (saved_outlook(analyst, x), run_id(analyst, "B", "2020-01-01"))
+    expect contributor.delete("/runs/{wrong}").status() == 204
+    for (path, count) in [("/runs", 23), ("/runs?model=B", 11)] {
+      expect analyst.get(path).int_at("runs.size") == count
+    }
+
+    outlook = analyst.get("/outlook?{since_2016}")
+    expect outlook.json_at("years") == json.encode(List.filled_by(10, i => 2016 + i))
+    expect column(outlook, "downloads", "model") == List<Text>.filled(11, "A")
+    expect outlook.text_at("models.1.excluded.10.start") == "2026-01-01"
+    expect outlook.text_at("models.1.excluded.10.reason") == "missing_hindcasts"
+    expect outlook.json_at("models.1.excluded.10.missing_years") == "[2020]"
+    expect not outlook.contains(wrong)
+
+    expect_run(analyst, wrong, true, [x])
+    expect analyst.get("/runs/{wrong}/file").body == "B 2020"
+    expect saved_outlook(analyst, x) == x_outlook
+    expect analyst.get("/issued/{x}").json_at("withdrawn") == json.encode([wrong])
+    for owner in [contributor, admin] { expect_conflict(owner.delete("/runs/{wrong}"), "in_use") }
+    for other in [analyst, new_member(admin, "cy", :contributor)] {
+      expect other.delete("/runs/{wrong}").status() == 403
+    }
+
+    right = upload_to_july(contributor, "B", "2020-01-01", "corrected")
+    y = issue(analyst, "FMA-2026b")
+    (y_outlook, y_ids) = (saved_outlook(analyst, y), download_ids(analyst, y))
+    expect right != wrong and y_ids.size == 22 and y_ids.has(right) and not y_ids.has(wrong)
+
+    kill()
+    start([])
+    expect issued_ids(analyst) == [y, x]
+    expect saved_outlook(analyst, x) == x_outlook and saved_outlook(analyst, y) == y_outlook
+    expect_run(analyst, run_id(analyst, "B", "2026-01-01"), false, [y, x])
+
+    // The correction is withdrawn in its turn.
+    expect admin.delete("/runs/{right}").status() == 204
+    third = upload_to_july(contributor, "B", "2020-01-01", "third")
+    expect_run(analyst, right, true, [y])
+    expect_run(analyst, third, false, [])
+    expect [wrong, right, third].map(id => analyst.get("/runs/{id}/file").body)
+      == ["B 2020", "corrected", "third"]
+  })
+}
+
+fn download_ids(client: TestClient, issued_id: Str) -> List<Text> {
+  column(client.get("/issued/{issued_id}"), "outlook.downloads", "id")
+}
+
+test "an outlook is the same whether a run was withdrawn or deleted" with scenarios {
+  with_server(() => {
+    Team { contributor, analyst, .. } = team_with_runs()
+    query = "{since_2016}&min_years=3"
+    day = each("2026-01-01", "2020-01-01")
+    expect contributor.delete("/runs/{run_id(analyst, "A", day)}").status() == 204
+    without = analyst.get("/outlook?{query}")
+
+    id = upload_to_july(contributor, "A", day, "rain")
+    x = issue(analyst, "x", query)
+    expect contributor.delete("/runs/{id}").status() == 204
+    expect_run(analyst, id, true, [x])
+    expect analyst.get("/outlook?{query}").body == without.body
+    expect saved_outlook(analyst, issue(analyst, "y", query)) == without.body
   })
 }
 

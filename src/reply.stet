@@ -71,7 +71,7 @@ pub fn respond(state: State, season: Season, wanted: YearsWanted, today: Date) -
 
   claim every model in result.models {
     every id: Text {
-      if state.uploads.row(id)?.labels.model == model.name {
+      if state.uploads.row(id)?.labels.model == model.name and not state.is_withdrawn(id) {
         model.selects(id) != model.excludes(id)
       }
     }

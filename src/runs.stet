@@ -1,5 +1,6 @@
 // The routes for model runs and their files.
 import error
+import format { Flat }
 import json { Json }
 import time { Date, YearMonth }
 import server/attachments
@@ -147,8 +148,17 @@ fn list(_: SignedIn<Text>, request: Request, query: Later<Wanted>) -> RunsRespon
   })
 }
 
-fn show(_: SignedIn<Text>, id: Str) -> RunResponse {
-  describe(id, error.found(database.state().uploads.get(id)))
+data RunStatus is Json { run: Flat<RunResponse>, withdrawn: Bool, issued_in: List<Text> }
+
+fn show(_: SignedIn<Text>, request: Request, id: Str) -> RunStatus {
+  database.read(request, state => {
+    upload = error.found(state.uploads.get(id))
+    RunStatus {
+      run: Flat(describe(id, upload)),
+      withdrawn: upload.is_withdrawn,
+      issued_in: state.issued_in(id),
+    }
+  })
 }
 
 // A run that's uploaded again gets a new id, so an old link never leads to a different file.
@@ -160,7 +170,16 @@ fn delete(contributor: Contributor, request: Request, id: Str) -> Response {
       fail error.forbidden("Only its contributor or an admin can delete a run.", code: "not_yours")
     }
 
-    state.uploads.remove(id)
+    if upload.is_withdrawn {
+      fail error.conflict("This run is withdrawn, and an issued outlook uses it.", code: "in_use")
+    }
+
+    if state.is_in_use(id) {
+      state.uploads.put(id, Upload { ..upload, is_withdrawn: true })
+    } else {
+      state.uploads.remove(id)
+    }
+
     http.empty(204)
   })
 }

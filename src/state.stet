@@ -11,16 +11,27 @@ pub type RunLimit = Int where 0 <= it <= 100
 
 pub data Model { run_limit: RunLimit }
 
-// One run's file. `contributor` is a member's id.
-pub data Upload { labels: Labels, file: attachments.File, contributor: Text, uploaded_at: Moment }
+// One run's file. `contributor` is a member's id. A run is withdrawn if it was deleted while an
+// issued outlook used it.
+pub data Upload {
+  labels: Labels,
+  file: attachments.File,
+  contributor: Text,
+  uploaded_at: Moment,
+  is_withdrawn: Bool = false,
+}
 
 // A run is known by its model, version and start date. If it could be stored twice, it would count
-// twice in an outlook.
-pub data UploadIndexes { identity: store.Index<(Text, Text, Date)> }
+// twice in an outlook. A withdrawn run gives up its identity, and is only found by its model.
+pub data UploadIndexes { identity: store.Index<(Text, Text, Date)>, withdrawn: store.Index<Text> }
 
 pub UploadIndexes is store.Indexes<Text, Upload> {
   fn add_keys(edit self, _id: Text, upload: Upload) {
-    @identity.add_unique(identity(upload.labels))
+    if upload.is_withdrawn {
+      @withdrawn.add(upload.labels.model)
+    } else {
+      @identity.add_unique(identity(upload.labels))
+    }
   }
 }
 
@@ -51,6 +62,14 @@ pub IssuedIndexes is store.Indexes<Text, Issued> {
 // is more than one change may write unless it's compressed.
 pub data SavedOutlook { run_ids: List<Text>, gzipped_json: List<u8> }
 
+pub data OutlookIndexes { run: store.Index<Text> }
+
+pub OutlookIndexes is store.Indexes<Text, SavedOutlook> {
+  fn add_keys(edit self, _id: Text, outlook: SavedOutlook) {
+    for id in outlook.run_ids { @run.add(id) }
+  }
+}
+
 // The whole team may read every row, so none is `Private`.
 pub type State {
   pub models: store.Table<Text, Model> = store.Table(),  // by name
@@ -58,14 +77,24 @@ pub type State {
   pub uploads: store.Table<Text, Upload, store.InMemory, UploadIndexes> = store.Table(),
   // These two are by the issued outlook's id. The outlooks themselves wouldn't fit in memory.
   pub issued: store.Table<Text, Issued, store.InMemory, IssuedIndexes> = store.Table(),
-  pub outlooks: store.Table<Text, SavedOutlook, store.OnDisk> = store.Table(),
+  pub outlooks: store.Table<Text, SavedOutlook, store.OnDisk, OutlookIndexes> = store.Table(),
 }
 
 pub State is store.Tables
 
 pub fn State.has_runs(self, model: Str) -> Bool {
   @uploads.all_by(it => it.identity).under(model).count() > 0
+    or @uploads.count_by(it => it.withdrawn, model) > 0
 }
+
+pub fn State.is_in_use(self, run_id: Str) -> Bool { @outlooks.count_by(it => it.run, run_id) > 0 }
+
+// Returns the ids of the issued outlooks that use the run, the latest first.
+pub fn State.issued_in(self, run_id: Str) -> List<Text> {
+  @outlooks.all_with_key(it => it.run, run_id).reversed().keys()
+}
+
+pub fn State.is_withdrawn(self, run_id: Str) -> Bool { @uploads.get(run_id)?.is_withdrawn == true }
 
 pub const database = saved_state.Database<State>.new()
 
@@ -89,14 +118,14 @@ pub State is saved_state.Stored {
     proved require kept_only_admin
 
     is_contributor = tx.role >= Role.contributor.rank
-    is_allowed = uploads.all_changes(before.uploads, (_, was, now) => match (was, now) {
-      (none, some(added)) => is_contributor and added.contributor == tx.user_id
-      (some(removed), none) => is_admin or (is_contributor and removed.contributor == tx.user_id)
-      _ => false
+    is_allowed = uploads.all_changes(before.uploads, (_, was, now) => {
+      run = was else return is_contributor and now?.contributor == tx.user_id
+      (is_admin or (is_contributor and run.contributor == tx.user_id))
+        and (now is none or now == Upload { ..run, is_withdrawn: true })
     })
 
     kept_is_allowed = tx.keeps_rule(
-      "a run is added by its contributor, deleted by them or an admin, and never edited",
+      "a run is added by its contributor, deleted or withdrawn by them or an admin, and never edited",
       is_allowed,
     )
     proved require kept_is_allowed
@@ -143,6 +172,21 @@ pub State is saved_state.Stored {
       is_on_record and is_fixed,
     )
     proved require kept_is_on_record
+
+    keeps_used_runs = uploads.all_changes(
+      before.uploads,
+      (id, _, now) => now is not none or not after.is_in_use(id),
+    )
+    kept_used_runs = tx.keeps_rule("a run that an issued outlook uses is kept", keeps_used_runs)
+    proved require kept_used_runs
+
+    withdrawn_are_used = uploads.all_changes(
+      before.uploads,
+      (id, _, now) => now?.is_withdrawn != true or after.is_in_use(id),
+    )
+    kept_withdrawn_are_used =
+      tx.keeps_rule("a withdrawn run is kept only while it's in use", withdrawn_are_used)
+    proved require kept_withdrawn_are_used
 
     // A proof starts from any state at all, so these are proved of one that's within the limit.
     tx.guard_rule("there are at most 100 models", models.size() <= max_models)

@@ -141,3 +141,33 @@ test "there are at most 1,000 issued outlooks" {
     for i in 0..count { issue(edit state, "X{i}", "cy", ["1"]) }
   }) == (count == 1_000)
 }
+
+fn withdraw(edit state: State, id: Str) {
+  _ = state.uploads.update(id, upload => { upload.is_withdrawn = true })
+}
+
+test "a run is withdrawn by its contributor or an admin, and nothing else about it changes" {
+  (before, member, role) = (state_with_issued(), each("ann", "bo"), each(Role.all))
+  may_withdraw = role is :admin or (role is :contributor and member == "ann")
+  expect is_allowed_from(before, member, role, state => withdraw(edit state, "1")) == may_withdraw
+  expect not is_allowed_from(before, member, role, state => {
+    withdraw(edit state, "1")
+    _ = state.uploads.update("1", upload => { upload.file = attachments.fake_file("snow") })
+  })
+}
+
+test "a run that's in use is kept, and no other is withdrawn" {
+  before = state_with_issued()
+  expect not may_admin(before, state => state.uploads.remove("1"))
+  expect may_admin(before, state => state.uploads.remove("2"))
+  expect not may_admin(before, state => withdraw(edit state, "2"))
+}
+
+test "a withdrawn run isn't restored, and keeps its model" {
+  var before = state_with_issued()
+  withdraw(edit before, "1")
+  before.uploads.remove("2")
+  expect not may_admin(before, state => state.models.remove("CFS"))
+  expect not may_admin(before, state => state.uploads.remove("1"))
+  expect not may_admin(before, state => add_run(edit state, "1", "CFS", "ann"))
+}

@@ -4,12 +4,17 @@ import ./season { Season }
 import ./state { State }
 import ./years { ModelLimit }
 
-// Returns every stored run, by model, version and start date.
+// Returns every run that isn't withdrawn, by model, version and start date.
 pub fn stored_archive(state: State, season: Season) -> Archive {
   claim result.season == season
-  claim every run in result.runs { state.uploads.row(run.id)?.labels == run.labels }
+  claim every run in result.runs {
+    state.uploads.row(run.id) is some(upload)
+      and upload.labels == run.labels
+      and not upload.is_withdrawn
+  }
+
   claim every id: Text {
-    if state.uploads.row(id) is not none {
+    if state.uploads.row(id) is some(upload) and not upload.is_withdrawn {
       any run in result.runs { run.id == id }
     }
   }
@@ -17,6 +22,7 @@ pub fn stored_archive(state: State, season: Season) -> Archive {
   // The index has this order too, but a proof can't tell that its walk visits each row just once.
   var runs = state.uploads.all()
     .to_list()
+    .filter(((_, upload)) => not upload.is_withdrawn)
     .map(((id, upload)) => Frozen.of(RunDetails { id, labels: upload.labels }))
   runs.sort_by(run => (run.labels.model[..], run.labels.version[..], run.labels.start))
   Archive(season, runs)

@@ -5,12 +5,15 @@ import json { Json }
 import time { YearMonth }
 import server/http { Later, Request, Response, SignedIn }
 import server/verbs { Verbs }
+import ./deletions
 import ./draft { Draft, draft_of }
 import ./packing { decompress }
 import ./labels { Name }
 import ./outlook_route { in_turn, outlook_limits, OutlookQuery }
 import ./query { read_query, refuse_query }
 import ./reply { respond }
+import ./season { Season }
+import ./years { YearsWanted }
 import ./state { database, Issued, max_issued, SavedOutlook, State }
 
 pub fn add_routes(edit router: http.Router<Text>) {
@@ -40,15 +43,22 @@ fn summarize(id: Str, issued: Issued) -> Summary {
 data IssueQuery is http.Query { name: Name, outlook: Flat<OutlookQuery> }
 
 // An outlook can take many seconds, and every other write waits for a change. So it's worked out
-// first, and then saved.
+// first, and then saved. If one of its runs is deleted in between, it's worked out once more, while
+// deletions wait.
 fn issue(member: SignedIn<Text>, request: Request, unread: Later<IssueQuery>) -> Response {
   query = read_query(request, unread)
   (season, wanted) = query.outlook.value.validate()
   in_turn(() => {
-    today = time.date(Clock.now())
-    draft = database.read(request, state => draft_of(respond(state, season, wanted, today)))
-    save(member, request, query, draft)
+    save(member, request, query, work_out(request, season, wanted)) catch e {
+      if e.status != 429 or e.code != "busy" { fail e }
+      deletions.pause_during(() => save(member, request, query, work_out(request, season, wanted)))
+    }
   })
+}
+
+fn work_out(request: Request, season: Season, wanted: YearsWanted) -> Draft {
+  today = time.date(Clock.now())
+  database.read(request, state => draft_of(respond(state, season, wanted, today)))
 }
 
 // Every 409 comes from inside the write, so that a repeat gets its first reply whatever has
@@ -58,6 +68,11 @@ fn save(member: SignedIn<Text>, request: Request, query: IssueQuery, draft: Draf
   database.write(request, member, (state, tx) => {
     check_room(state, query.name)
     outlook = draft.outlook()
+    if not outlook.run_ids.all(run_id => state.is_current(run_id)) {
+      tx.rollback()  // This lets the request make another write.
+      fail deletions.busy()
+    }
+
     id = tx.new_id()
     issued = Issued {
       name: query.name,

@@ -11,6 +11,7 @@ import server/scenarios {
   start, wait,
 }
 import server/verbs { Verbs }
+import ./deletions
 
 const admin_settings: [Str] = ["ADMIN_NAME=boss", "ADMIN_PASSWORD=boss password"]
 
@@ -833,13 +834,102 @@ test "an outlook is the same whether a run was withdrawn or deleted" with scenar
   })
 }
 
+// Expects each of the issued outlook's downloads to give the bytes that were uploaded.
+fn expect_files(client: TestClient, issued_id: Str) {
+  issued = client.get("/issued/{issued_id}")
+  for i, path in column(issued, "outlook.downloads", "download") {
+    expect codec.hex(sha256.sha256(client.get(path).bytes()))
+      == issued.text_at("outlook.downloads.{i}.sha256")
+  }
+}
+
+// A's hindcast of 2025 and its forecasts of 1 to `last_day` January 2026. Returns the forecasts'
+// ids, the newest first.
+fn upload_forecasts(admin: TestClient, last_day: Int) -> List<Text> {
+  expect set_limit(admin, "A", 1).status() == 201
+  _ = upload_to_july(admin, "A", "2025-01-01", "hindcast")
+  List.filled_by(
+    last_day,
+    i => upload_to_july(admin, "A", "2026-01-{(last_day - i).zero_pad(2)}", "{i}"),
+  )
+}
+
+const one_year = "first_month=2026-02&last_month=2026-04&min_years=1"
+
+test "an issue that races with a deletion keeps the run, or doesn't mention it" with scenarios {
+  set_time_limit(120s)
+  with_server(() => {
+    Team { contributor, analyst, .. } = team_with_runs()
+    newest = upload_to_july(contributor, "A", "2026-01-15", "newest")
+    before = analyst.get("/outlook?{since_2016}").body
+    keyed = analyst.with_header("idempotency-key", "one key")
+    issuer = each(0, 1)
+    replies = simulate(only: [], () => tasks.map_index(2, i => {
+      if i == issuer { try_issue(keyed, "race") } else { contributor.delete("/runs/{newest}") }
+    }))
+
+    expect replies[issuer].status() == 201 and replies[1 - issuer].status() == 204
+    expect try_issue(keyed, "race").body == replies[issuer].body
+    id = replies[issuer].text_at("id")
+    expect_files(analyst, id)
+    if saved_outlook(analyst, id) == before {
+      expect_run(analyst, newest, true, [id])
+    } else {
+      expect saved_outlook(analyst, id) == analyst.get("/outlook?{since_2016}").body
+      expect analyst.get("/runs/{newest}").status() == 404
+    }
+  })
+}
+
+test "two issues get through while the newest forecasts are deleted, one after another"
+    with scenarios {
+  set_time_limit(120s)
+  with_server(() => {
+    admin = log_in("boss")
+    forecasts = upload_forecasts(admin, 6)
+    _ = simulate(only: [], () => tasks.map_index(3, i => {
+      if i > 0 { return issue(admin, "x{i}", one_year).size }
+      for id in forecasts[..5] { expect admin.delete("/runs/{id}").status() == 204 }
+      0
+    }))
+
+    ids = issued_ids(admin)
+    expect ids.size == 2
+    for id in ids { expect_files(admin, id) }
+    for run in forecasts[..5] {
+      users = ids.filter(id => download_ids(admin, id).has(run))
+      if users.is_empty() {
+        expect admin.get("/runs/{run}").status() == 404
+      } else {
+        expect_run(admin, run, true, users)
+      }
+    }
+  })
+}
+
+test "of two issues with one name at once, one is told that it exists" with scenarios {
+  with_server(() => {
+    admin = log_in("boss")
+    _ = upload_forecasts(admin, 1)
+    replies = simulate(only: [], () => tasks.map_index(2, _ => try_issue(admin, "x", one_year)))
+    winner = replies.find_where(reply => reply.status() == 201) else panic("neither was saved")
+    expect_conflict(replies[1 - winner], "duplicate_name")
+    expect issued_ids(admin) == [replies[winner].text_at("id")]
+  })
+}
+
 // An outlook takes no simulated time, so this stands in for one that takes 70 seconds.
 fn hold_a_turn(_: http.SignedIn<Text>) {
   _ = slots.run_when_free("outlooks", () => 2, 1s, () => tasks.sleep(70s))
     else fail error.conflict("no turn was free")
 }
 
-// Serves the real routes, and `hold_a_turn`.
+// This stands in for a second try at issuing that takes 40 seconds.
+fn pause_deletions(_: http.SignedIn<Text>) {
+  deletions.pause_during(() => { _ = tasks.sleep(40s) })
+}
+
+// Serves the real routes, and those two.
 fn main_with_slow_route() -> u8 {
   {
     with slots.Slots = slots.SlotTable.new(), saved_state.Store = saved_state_disk.open(database) {
@@ -852,10 +942,10 @@ fn main_with_slow_route() -> u8 {
         http.coded_errors,
         router => {
           add_routes(edit router)
-          router.with(
-            http.Options { time_limit: 2m },
-            group => group.read("GET /slow", hold_a_turn),
-          )
+          router.with(http.Options { time_limit: 2m }, group => {
+            group.read("GET /slow", hold_a_turn)
+            group.read("GET /pause", pause_deletions)
+          })
         },
         store: database.upkeep(),
       )
@@ -884,6 +974,38 @@ test "an outlook that has waited a minute for its turn gets 429, and later ones 
     expect replies[2].text_at("error") == "busy"
     expect replies[3].body == alone.body
     expect admin.get(autumn_2026).body == alone.body
+  })
+}
+
+test "an issue waits for its turn as an outlook does, and gets 429 after a minute" with scenarios {
+  scenarios.run(main_with_slow_route, settings: admin_settings, () => {
+    admin = log_in("boss").with_timeout(2m)
+    _ = upload_forecasts(admin, 1)
+    replies = tasks.map_index(4, i => {
+      wait([0s, 0s, 8s, 12s][i])
+      if i < 2 { admin.get("/slow") } else { try_issue(admin, "x{i}", one_year) }
+    })
+
+    expect replies.map(reply => reply.status()) == [204, 204, 429, 201]
+    expect replies[2].text_at("error") == "busy"
+    expect issued_ids(admin) == [replies[3].text_at("id")]
+  })
+}
+
+test "a deletion waits while deletions are paused, and then goes through" with scenarios {
+  scenarios.run(main_with_slow_route, settings: admin_settings, () => {
+    admin = log_in("boss").with_timeout(2m)
+    run = "/runs/{upload_forecasts(admin, 1)[0]}"
+    statuses = tasks.map_index(4, i => {
+      wait([0s, 1s, 39s, 41s][i])
+      match i {
+        0 => admin.get("/pause").status()
+        1 => admin.delete(run).status()
+        else => admin.get(run).status()
+      }
+    })
+
+    expect statuses == [204, 204, 200, 404]
   })
 }
 

@@ -7,6 +7,7 @@ import server/attachments
 import server/http { Later, Request, Response, SignedIn }
 import server/rules
 import server/verbs { Verbs }
+import ./deletions
 import ./labels { Labels, Name }
 import ./query { read_query }
 import ./roles { check_role, Contributor, Role }
@@ -17,7 +18,9 @@ const max_file_bytes = 16 << 30
 pub fn add_routes(edit router: http.Router<Text>) {
   router.read("GET /runs", list)
   router.read("GET /runs/:id", show)
-  router.write("DELETE /runs/:id", delete)
+
+  // A deletion may have to wait for an outlook that's being issued.
+  router.with(http.Options { time_limit: 2m }, group => group.write("DELETE /runs/:id", delete))
   router.stream("GET /runs/:id/file", download)
   router.with(http.Options { max_body: max_file_bytes, stream_body: true }, group => {
     group.write_stream("POST /runs", receive)
@@ -163,6 +166,10 @@ fn show(_: SignedIn<Text>, request: Request, id: Str) -> RunStatus {
 
 // A run that's uploaded again gets a new id, so an old link never leads to a different file.
 fn delete(contributor: Contributor, request: Request, id: Str) -> Response {
+  deletions.unless_paused(() => remove_or_withdraw(contributor, request, id))
+}
+
+fn remove_or_withdraw(contributor: Contributor, request: Request, id: Str) -> Response {
   database.write(request, contributor.caller, (state, tx) => {
     check_role(tx, :contributor)
     upload = error.found(state.uploads.get(id))

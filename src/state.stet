@@ -94,6 +94,9 @@ pub fn State.issued_in(self, run_id: Str) -> List<Text> {
   @outlooks.all_with_key(it => it.run, run_id).reversed().keys()
 }
 
+// Returns whether the run is stored, and isn't withdrawn.
+pub fn State.is_current(self, run_id: Str) -> Bool { @uploads.get(run_id)?.is_withdrawn == false }
+
 pub fn State.is_withdrawn(self, run_id: Str) -> Bool { @uploads.get(run_id)?.is_withdrawn == true }
 
 pub const database = saved_state.Database<State>.new()
@@ -172,6 +175,14 @@ pub State is saved_state.Stored {
       is_on_record and is_fixed,
     )
     proved require kept_is_on_record
+
+    has_its_runs = outlooks.all_changes(before.outlooks, (_, _, now) => {
+      (now else return true).run_ids.all(run_id => after.is_current(run_id))
+    })
+
+    kept_has_its_runs =
+      tx.keeps_rule("a new outlook's runs are stored, and none is withdrawn", has_its_runs)
+    proved require kept_has_its_runs
 
     keeps_used_runs = uploads.all_changes(
       before.uploads,

@@ -171,3 +171,11 @@ test "a withdrawn run isn't restored, and keeps its model" {
   expect not may_admin(before, state => state.uploads.remove("1"))
   expect not may_admin(before, state => add_run(edit state, "1", "CFS", "ann"))
 }
+
+test "a new outlook's runs are stored, and none is withdrawn" {
+  var before = state_with_issued()
+  withdraw(edit before, "1")
+  expect may_admin(before, state => issue(edit state, "Y", "boss", ["2"]))
+  expect not may_admin(before, state => issue(edit state, "Y", "boss", ["2", "1"]))
+  expect not may_admin(before, state => issue(edit state, "Y", "boss", ["2", "3"]))
+}

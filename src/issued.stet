@@ -1,9 +1,9 @@
-// The routes that put an outlook on record, and read it back.
+// The routes that put an outlook on record, read it back and delete it.
 import error
 import format { Flat }
 import json { Json }
 import time { YearMonth }
-import server/http { Later, Request, Response, SignedIn }
+import server/http { Later, Request, Response, SignedIn, Staff }
 import server/verbs { Verbs }
 import ./deletions
 import ./draft { Draft, draft_of }
@@ -12,6 +12,7 @@ import ./labels { Name }
 import ./outlook_route { in_turn, outlook_limits, OutlookQuery }
 import ./query { read_query, refuse_query }
 import ./reply { respond }
+import ./roles { check_role }
 import ./season { Season }
 import ./years { YearsWanted }
 import ./state { database, Issued, max_issued, SavedOutlook, State }
@@ -19,7 +20,10 @@ import ./state { database, Issued, max_issued, SavedOutlook, State }
 pub fn add_routes(edit router: http.Router<Text>) {
   router.read("GET /issued", list)
   router.stream("GET /issued/:id", show)
-  router.with(outlook_limits, group => group.write("POST /issued", issue))
+  router.with(outlook_limits, group => {
+    group.write("POST /issued", issue)
+    group.write("DELETE /issued/:id", delete)  // Up to 60,000 withdrawn runs may go with it.
+  })
 }
 
 data Summary is Json {
@@ -125,5 +129,20 @@ fn show(_: SignedIn<Text>, edit out: http.Stream, request: Request, id: Str) {
     to.add(fields.trim_suffix("}") + `,"outlook":`)
     decompress(gzipped_json, chunk => to.add(chunk))
     to.add("}")
+  })
+}
+
+fn delete(admin: Staff<Text>, request: Request, id: Str) -> Response {
+  database.write(request, admin, (state, tx) => {
+    check_role(tx, :admin)
+    _ = error.found(state.issued.get(id))
+    outlook = state.outlooks.get(id) else panic("it's saved with its summary")
+    state.issued.remove(id)
+    state.outlooks.remove(id)
+    for run_id in outlook.run_ids {
+      if state.is_withdrawn(run_id) and not state.is_in_use(run_id) { state.uploads.remove(run_id) }
+    }
+
+    http.empty(204)
   })
 }

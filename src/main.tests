@@ -7,8 +7,8 @@ import tasks
 import server/access_test { Customer }
 import server/request_search
 import server/scenarios {
-  Reply, TestClient, anonymous, as_user, count_writes_containing, kill, move_clock, power_loss,
-  start, wait,
+  Reply, TestClient, anonymous, as_user, count_files_containing, count_writes_containing, kill,
+  move_clock, power_loss, start, wait,
 }
 import server/verbs { Verbs }
 import ./deletions
@@ -915,6 +915,118 @@ test "of two issues with one name at once, one is told that it exists" with scen
     winner = replies.find_where(reply => reply.status() == 201) else panic("neither was saved")
     expect_conflict(replies[1 - winner], "duplicate_name")
     expect issued_ids(admin) == [replies[winner].text_at("id")]
+  })
+}
+
+test "an admin deletes an issued outlook, with the withdrawn runs that only it uses"
+    with scenarios {
+  with_server(() => {
+    Team { admin, contributor, analyst } = team_with_runs()
+    x = issue(analyst, "FMA-2026")
+    _ = upload_to_july(contributor, "A", "2026-01-15", "newer")
+    wrong = run_id(analyst, "B", "2020-01-01")
+    expect contributor.delete("/runs/{wrong}").status() == 204
+    _ = upload_to_july(contributor, "B", "2020-01-01", "corrected")
+    y = issue(analyst, "FMA-2026b")
+
+    for member in [analyst, contributor] { expect member.delete("/issued/{x}").status() == 403 }
+    expect count_files_containing("B 2020") == 1
+    expect admin.delete("/issued/{x}").status() == 204
+    expect admin.delete("/issued/{x}").status() == 404
+    for path in ["/issued/{x}", "/runs/{wrong}", "/runs/{wrong}/file"] {
+      expect analyst.get(path).status() == 404
+    }
+
+    wait(1h)
+    expect count_files_containing("B 2020") == 0
+    expect_run(analyst, run_id(analyst, "A", "2026-01-01"), false, [])
+    z = issue(analyst, "FMA-2026")
+    expect z != x and issued_ids(analyst) == [z, y]
+
+    runs_of_b = column(analyst.get("/runs?model=B"), "runs", "id")
+    expect runs_of_b.size == 12
+    for id in runs_of_b { expect contributor.delete("/runs/{id}").status() == 204 }
+    expect analyst.get("/runs?model=B").json_at("runs") == "[]"
+    for id in [y, z] {
+      withdrawn = download_ids(analyst, id).filter(run => runs_of_b.has(run))
+      expect withdrawn.size == 11
+      expect analyst.get("/issued/{id}").json_at("withdrawn") == json.encode(withdrawn)
+    }
+
+    expect_conflict(admin.delete("/models/B"), "has_runs")
+    expect admin.delete("/issued/{y}").status() == 204
+    expect download_ids(analyst, z).size == 22
+    expect_files(analyst, z)
+    expect_conflict(admin.delete("/models/B"), "has_runs")
+    expect admin.delete("/issued/{z}").status() == 204
+    expect admin.delete("/models/B").status() == 204
+    expect analyst.get("/runs").int_at("runs.size") == 13
+  })
+}
+
+test "when a run and its issued outlook are deleted as another is issued, nothing is left over"
+    with scenarios {
+  set_time_limit(120s)
+  with_server(() => {
+    admin = log_in("boss")
+    newest = upload_forecasts(admin, 2)[0]
+    x = issue(admin, "x", one_year)
+    first = each(0..3)
+    statuses = simulate(only: [], () => tasks.map_index(3, i => match (first + i) % 3 {
+      0 => try_issue(admin, "y", one_year).status()
+      1 => admin.delete("/runs/{newest}").status()
+      else => admin.delete("/issued/{x}").status()
+    }))
+
+    expect statuses.sorted() == [201, 204, 204]
+    [y] = issued_ids(admin) else panic("Y alone is left")
+    expect_files(admin, y)
+    if download_ids(admin, y).has(newest) {
+      expect_run(admin, newest, true, [y])
+    } else {
+      expect admin.get("/runs/{newest}").status() == 404
+    }
+  })
+}
+
+// This runs many times, each with a different crash, power loss or disk fault inside `simulate`.
+test "whatever fails, an issued outlook keeps its files, and a withdrawn run has its outlook"
+    with scenarios {
+  set_time_limit(5m)
+  with_server(() => {
+    admin = log_in("boss")
+    newest = upload_forecasts(admin, 2)[0]
+    outlook = admin.get("/outlook?{one_year}")
+    hindcast = outlook.text_at("downloads.1.id")
+    x = issue(admin, "x", one_year)
+    keyed = admin.with_header("idempotency-key", "one key")
+    (withdrawal, issuing, deletion) = simulate(
+      () => (
+        admin.delete("/runs/{newest}"),
+        try_issue(keyed, "y", one_year),
+        admin.delete("/issued/{x}"),
+      )
+    )
+
+    ids = issued_ids(admin)
+    for id in ids { expect_files(admin, id) }
+    if issuing.end is :status(201) { expect ids.has(issuing.text_at("id")) }
+    if deletion.end is :status(204) { expect not ids.has(x) }
+    if ids.has(x) { expect saved_outlook(admin, x) == outlook.body }
+    expect_run(admin, hindcast, false, ids)
+
+    users = ids.filter(id => download_ids(admin, id).has(newest))
+    is_listed = admin.get("/runs").contains(newest)
+    if withdrawal.end is :status(204) { expect not is_listed }
+    if is_listed or not users.is_empty() {
+      expect_run(admin, newest, not is_listed, users)
+    } else {
+      expect admin.get("/runs/{newest}").status() == 404
+    }
+
+    retry = try_issue(keyed, "y", one_year)
+    expect retry.status() == 201
+      and issued_ids(admin).filter(id => id != x) == [retry.text_at("id")]
   })
 }
 

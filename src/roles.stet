@@ -6,9 +6,9 @@ import server/verbs
 
 // The rank is what's saved with an account, so don't change one.
 pub table Role | rank: Int {
-  analyst      | 0  // reads everything, and asks for outlooks
+  analyst      | 0  // reads everything, and asks for outlooks and issues them
   contributor  | 1  // uploads runs, and deletes their own
-  admin        | 2  // manages models and members, and deletes any run
+  admin        | 2  // manages models and members, and deletes any run or issued outlook
 }
 
 pub Role is Json

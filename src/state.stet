@@ -195,8 +195,14 @@ pub State is saved_state.Stored {
       before.uploads,
       (id, _, now) => now?.is_withdrawn != true or after.is_in_use(id),
     )
-    kept_withdrawn_are_used =
-      tx.keeps_rule("a withdrawn run is kept only while it's in use", withdrawn_are_used)
+    leaves_none_unused = outlooks.all_old_rows(before.outlooks, outlook => {
+      outlook.run_ids.all(run_id => not after.is_withdrawn(run_id) or after.is_in_use(run_id))
+    })
+
+    kept_withdrawn_are_used = tx.keeps_rule(
+      "a withdrawn run is kept only while it's in use",
+      withdrawn_are_used and leaves_none_unused,
+    )
     proved require kept_withdrawn_are_used
 
     // A proof starts from any state at all, so these are proved of one that's within the limit.

@@ -179,3 +179,15 @@ test "a new outlook's runs are stored, and none is withdrawn" {
   expect not may_admin(before, state => issue(edit state, "Y", "boss", ["2", "1"]))
   expect not may_admin(before, state => issue(edit state, "Y", "boss", ["2", "3"]))
 }
+
+test "a withdrawn run goes with the last issued outlook that uses it" {
+  var before = state_with_issued()
+  withdraw(edit before, "1")
+  is_shared = each(true, false)
+  if is_shared { issue(edit before, "Y", "cy", ["2", "1"]) }
+  expect may_admin(before, state => delete_issued(edit state, "X")) == is_shared
+  expect may_admin(before, state => {
+    delete_issued(edit state, "X")
+    state.uploads.remove("1")
+  }) == not is_shared
+}

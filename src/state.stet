@@ -62,11 +62,13 @@ pub IssuedIndexes is store.Indexes<Text, Issued> {
 // is more than one change may write unless it's compressed.
 pub data SavedOutlook { run_ids: List<Text>, gzipped_json: List<u8> }
 
+// Each run's total is the number of outlooks that use it. On disk, `sum_by` finds that at once,
+// where `count_by` would take seconds for the runs of an outlook that a thousand others share.
 pub data OutlookIndexes { run: store.Index<Text> }
 
 pub OutlookIndexes is store.Indexes<Text, SavedOutlook> {
   fn add_keys(edit self, _id: Text, outlook: SavedOutlook) {
-    for id in outlook.run_ids { @run.add(id) }
+    for id in outlook.run_ids { @run.add_amount(id, 1) }
   }
 }
 
@@ -87,7 +89,7 @@ pub fn State.has_runs(self, model: Str) -> Bool {
     or @uploads.count_by(it => it.withdrawn, model) > 0
 }
 
-pub fn State.is_in_use(self, run_id: Str) -> Bool { @outlooks.count_by(it => it.run, run_id) > 0 }
+pub fn State.is_in_use(self, run_id: Str) -> Bool { @outlooks.sum_by(it => it.run, run_id) > 0 }
 
 // Returns the ids of the issued outlooks that use the run, the latest first.
 pub fn State.issued_in(self, run_id: Str) -> List<Text> {

@@ -1,5 +1,6 @@
 #!/usr/bin/env python3
-"""Runs the built server at its limits: the largest file, outlooks from 100,000 runs, and overload.
+"""Runs the built server at its limits: the largest file, outlooks from 100,000 runs, overload, and
+the most and the largest issued outlooks.
 
 Usage: slow/limits.py PROGRAM. It takes a few minutes, and needs 17 GiB of temporary disk space.
 """
@@ -14,12 +15,14 @@ import socket
 import subprocess
 import sys
 import tempfile
+import threading
 import time
 from concurrent.futures import ThreadPoolExecutor
 
 MAX_FILE_BYTES = 16 << 30
 MODELS = [f"m{number}" for number in range(100)]
 OUTLOOK = "/outlook?first_month=2027-02&last_month=2027-04"
+ISSUE = "/issued?first_month=2027-02&last_month=2027-04&name="
 UPLOAD = "/runs?model={}&version={}&start={}&first_month={}&last_month={}"
 
 
@@ -85,6 +88,7 @@ def check_largest_outlook(client):
     assert [len(model["forecasts"]) for model in outlook["models"]] == [100] * 100
     excluded = sum(len(model["excluded"]) for model in outlook["models"])
     assert len(outlook["downloads"]) + excluded == 100_000
+    assert client.call("POST", ISSUE + "x", status=409)["error"] == "too_large"
 
 
 def check_outlooks_at_once(client):
@@ -137,6 +141,116 @@ def check_busy_reply(client):
     assert client.open("GET", OUTLOOK).read() == alone
 
 
+def upload_series(client, model, version, years):
+    """Uploads a run for 1 January of each year, and returns their ids."""
+    connection = client.connect()
+    paths = (UPLOAD.format(model, version, f"{y}-01-01", f"{y}-01", f"{y}-06") for y in years)
+    runs = [client.call("POST", path, path, status=201, connection=connection) for path in paths]
+    return [run["id"] for run in runs]
+
+
+def in_parallel(work, items):
+    with ThreadPoolExecutor(16) as pool:
+        return list(pool.map(work, items))
+
+
+def delete_runs(client, ids):
+    def delete_share(first):
+        connection = client.connect()
+        for run in ids[first::16]:
+            client.open("DELETE", f"/runs/{run}", status=204, connection=connection).read()
+
+    in_parallel(delete_share, range(16))
+
+
+def upload_ordinary_outlook(client):
+    for model in MODELS[:90]:
+        client.call("PUT", f"/models/{model}", '{"run_limit":1}', status=201)
+    in_parallel(lambda model: upload_series(client, model, "v1", range(1997, 2028)), MODELS[:90])
+
+
+def check_most_issued(client):
+    """A thousand outlooks of 1 MB, which all use the same runs."""
+    assert len(client.open("GET", OUTLOOK).read()) > 1_000_000
+    in_parallel(lambda number: client.call("POST", f"{ISSUE}{number}", status=201), range(1000))
+    assert client.call("POST", ISSUE + "x", status=409)["error"] == "too_many_issued"
+
+
+def check_reading_most_issued(client):
+    outlook = client.call("GET", OUTLOOK)
+    ids = [summary["id"] for summary in client.call("GET", "/issued")["issued"]]
+    runs = [run["id"] for run in outlook["downloads"]]
+    assert len(ids) == 1000 and client.call("GET", f"/runs/{runs[0]}")["issued_in"] == ids
+    with ThreadPoolExecutor(200) as pool:
+        paths = (f"/issued/{id}" for id in ids)
+        assert all(pool.map(lambda path: client.call("GET", path)["outlook"] == outlook, paths))
+
+    delete_runs(client, runs)
+    for id in ids:
+        assert client.call("GET", f"/issued/{id}")["withdrawn"] == runs
+        client.open("DELETE", f"/issued/{id}", status=204)
+    client.open("GET", f"/runs/{runs[0]}", status=404)
+
+
+def check_most_downloads(client):
+    """50,000 pairs that share no hindcast, all withdrawn, and then all deleted in one step."""
+    series = [(model, f"{version:064}") for model in MODELS for version in range(100)]
+    for model in MODELS:
+        client.call("PUT", f"/models/{model}", '{"run_limit":100}', status=201)
+    in_parallel(lambda names: upload_series(client, *names, range(2018, 2028)), series)
+    period = "&min_years=5&from_year=2022"
+    outlook = client.call("GET", OUTLOOK + period)
+    path = "/issued/" + client.call("POST", ISSUE + "x" + period, status=201)["id"]
+    runs = [run["id"] for run in outlook["downloads"]]
+    assert len(runs) == 60_000
+
+    delete_runs(client, runs)
+    issued = client.call("GET", path)
+    assert issued["outlook"] == outlook and issued["withdrawn"] == runs
+    one_more = UPLOAD.format("m0", "v1", "2020-01-01", "2020-01", "2020-06")
+    assert client.call("POST", one_more, b"rain", status=409)["error"] == "too_many_runs"
+    client.open("DELETE", path, status=204)
+    client.open("GET", f"/runs/{runs[-1]}/file", status=404)
+    client.call("POST", one_more, b"rain", status=201)
+
+
+def check_longest_issued(client):
+    """All but one of the forecasts are excluded, each with over a century of missing years."""
+    client.call("PUT", "/models/m0", '{"run_limit":100}', status=201)
+    upload_series(client, "m0", "v1", range(1900, 2028))
+    in_parallel(lambda number: upload_series(client, "m0", f"{number:064}", [2027]), range(99_872))
+    outlook = client.open("GET", OUTLOOK).read()
+    assert len(outlook) > 80_000_000
+    path = "/issued/" + client.call("POST", ISSUE + "x", status=201)["id"]
+    ending = outlook + b"}"
+    assert all(in_parallel(lambda _: client.open("GET", path).read().endswith(ending), range(16)))
+
+
+def check_issuing_during_deletions(client):
+    """Forecasts come and go so fast that an outlook is always out of date before it's saved."""
+    is_over = threading.Event()
+
+    def churn(model):
+        while not is_over.is_set():
+            path = UPLOAD.format(model, "v1", "2027-01-02", "2027-01", "2027-06")
+            run = client.call("POST", path, b"rain", status=201)
+            client.open("DELETE", f"/runs/{run['id']}", status=204)
+
+    with ThreadPoolExecutor(32) as pool:
+        churners = [pool.submit(churn, model) for model in MODELS[:32]]
+        try:
+            for number in range(20):
+                path = "/issued/" + client.call("POST", f"{ISSUE}{number}", status=201)["id"]
+                for run in client.call("GET", path)["outlook"]["downloads"]:
+                    if run["start"] == "2027-01-02":
+                        assert client.open("GET", run["download"]).read() == b"rain"
+                client.open("DELETE", path, status=204)
+        finally:
+            is_over.set()
+        for churner in churners:
+            churner.result()
+
+
 @contextlib.contextmanager
 def serve(program, **settings):
     with socket.create_server(("127.0.0.1", 0)) as probe:
@@ -176,6 +290,20 @@ def main(program):
         with serve(program, DATA=f"{folder}/daily") as client:
             run_check(check_slowest_outlook, client)
             run_check(check_busy_reply, client)
+
+        with serve(program, DATA=f"{folder}/issued", STET_MEMORY="512M") as client:
+            upload_ordinary_outlook(client)
+            run_check(check_issuing_during_deletions, client)
+            run_check(check_most_issued, client)
+        with serve(program, DATA=f"{folder}/issued", STET_MEMORY="512M") as client:
+            run_check(check_reading_most_issued, client)
+
+        with serve(program, DATA=f"{folder}/downloads", STET_MEMORY="512M") as client:
+            run_check(check_most_downloads, client)
+
+        # GET /outlook can't work this one out in 512 MB either.
+        with serve(program, DATA=f"{folder}/longest") as client:
+            run_check(check_longest_issued, client)
 
 
 main(sys.argv[1])

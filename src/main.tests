@@ -1041,10 +1041,12 @@ fn pause_deletions(_: http.SignedIn<Text>) {
   deletions.pause_during(() => { _ = tasks.sleep(40s) })
 }
 
-// Serves the real routes, and those two.
+// Serves the real routes, and those two. A member's files may have only 1,000 bytes.
 fn main_with_slow_route() -> u8 {
+  options = saved_state.Options { files: attachments.Options { max_bytes_per_owner: 1_000 } }
   {
-    with slots.Slots = slots.SlotTable.new(), saved_state.Store = saved_state_disk.open(database) {
+    with slots.Slots = slots.SlotTable.new(),
+        saved_state.Store = saved_state_disk.open(database, options) {
       members.add_admin_from_env("ADMIN_NAME", "ADMIN_PASSWORD", database, Role.admin.rank)
       http.serve(
         "127.0.0.1",
@@ -1118,6 +1120,21 @@ test "a deletion waits while deletions are paused, and then goes through" with s
     })
 
     expect statuses == [204, 204, 200, 404]
+  })
+}
+
+test "a withdrawn run takes up its contributor's space until its issued outlook is deleted"
+    with scenarios {
+  scenarios.run(main_with_slow_route, settings: admin_settings, () => {
+    admin = log_in("boss")
+    _ = upload_forecasts(admin, 1)
+    (labels, large) = ("A 1 2026-01-15 2026-01 2026-07", "x".repeat(600))
+    run = upload(admin, labels, large).text_at("id")
+    x = issue(admin, "x", one_year)
+    expect admin.delete("/runs/{run}").status() == 204
+    expect upload(admin, labels, large).text_at("error") == "over_quota"
+    expect admin.delete("/issued/{x}").status() == 204
+    expect upload(admin, labels, large).status() == 201
   })
 }
 

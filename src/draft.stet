@@ -10,6 +10,11 @@ const max_pairs = 50_000
 pub type Draft = ready(SavedOutlook) | empty | too_large
 
 pub fn draft_of(reply: OutlookResponse) -> Draft {
+  claim if result is :ready(outlook) {
+    outlook.run_ids.size == reply.downloads.size
+      and every i, file in reply.downloads { outlook.run_ids[i] == file.id }
+  }
+
   if reply.downloads.is_empty() { return :empty }
   if reply.pair_count() > max_pairs { return :too_large }
   run_ids = reply.downloads.map(file => copy file.id)

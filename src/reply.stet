@@ -71,10 +71,14 @@ pub fn respond(state: State, season: Season, wanted: YearsWanted, today: Date) -
 
   claim every model in result.models {
     every id: Text {
-      if state.uploads.row(id)?.labels.model == model.name and not state.is_withdrawn(id) {
-        model.selects(id) != model.excludes(id)
+      if state.uploads.row(id) is some(run) and run.labels.model == model.name {
+        run.is_withdrawn or model.selects(id) != model.excludes(id)
       }
     }
+  }
+
+  claim every model in result.models {
+    every run in model.excluded { state.uploads.row(run.id)?.is_withdrawn == false }
   }
 
   archive = stored_archive(state, season)
@@ -142,11 +146,13 @@ spec fn ForecastResponse.is_sound(
   years: [Int],
 ) -> Bool {
   state.uploads.row(@id) is some(forecast)
+    and not forecast.is_withdrawn
     and forecast.labels.model == model
     and covers_whole_season(forecast.labels, season, season.first_month.year)
     and @hindcasts.size == years.size
     and every i, shown in @hindcasts {
       state.uploads.row(shown.id) is some(hindcast)
+        and not hindcast.is_withdrawn
         and is_hindcast(hindcast.labels, forecast.labels, season, years[i])
     }
 }
@@ -190,6 +196,10 @@ fn describe_model(archive: Archive, part: Contribution, years: [Int]) -> ModelRe
   proved require part.is_sound(archive, years)
   claim result.shows(part, years)
   claim result.gives_true_reasons(archive, part, years)
+  claim every shown in result.excluded {
+    any run in archive.runs { run.id == shown.id }
+  }
+
   claim every id: Text { result.selects(id) == uses_run(part.pairings, id) }
   claim every run in archive.runs {
     if run.labels.model == part.model { result.selects(run.id) != result.excludes(run.id) }

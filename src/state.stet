@@ -97,9 +97,17 @@ pub fn State.issued_in(self, run_id: Str) -> List<Text> {
 }
 
 // Returns whether the run is stored, and isn't withdrawn.
-pub fn State.is_current(self, run_id: Str) -> Bool { @uploads.get(run_id)?.is_withdrawn == false }
+pub fn State.is_current(self, run_id: Str) -> Bool {
+  claim result == (@uploads.row(run_id) is some(upload) and not upload.is_withdrawn)
 
-pub fn State.is_withdrawn(self, run_id: Str) -> Bool { @uploads.get(run_id)?.is_withdrawn == true }
+  @uploads.get(run_id)?.is_withdrawn == false
+}
+
+pub fn State.is_withdrawn(self, run_id: Str) -> Bool {
+  claim result == (@uploads.row(run_id) is some(upload) and upload.is_withdrawn)
+
+  @uploads.get(run_id)?.is_withdrawn == true
+}
 
 pub const database = saved_state.Database<State>.new()
 
@@ -135,8 +143,9 @@ pub State is saved_state.Stored {
     )
     proved require kept_is_allowed
 
-    is_possible = uploads.all_changes(before.uploads, (_, _, now) => {
+    is_possible = uploads.all_changes(before.uploads, (_, was, now) => {
       Upload { labels, file, .. } = now else return true
+      if was?.labels == labels and was?.file == file { return true }  // It's only being withdrawn.
       file.blob.size > 0
         and labels.start.year >= earliest_year
         and labels.start.year_month() <= labels.first_month <= labels.last_month
@@ -186,26 +195,30 @@ pub State is saved_state.Stored {
       tx.keeps_rule("a new outlook's runs are stored, and none is withdrawn", has_its_runs)
     proved require kept_has_its_runs
 
-    keeps_used_runs = uploads.all_changes(
+    is_withdrawn_if_used = uploads.all_changes(before.uploads, (id, was, now) => match now {
+      some(run) => not run.is_withdrawn or after.is_in_use(id)
+      none => was?.is_withdrawn == true or not after.is_in_use(id)
+    })
+
+    kept_is_withdrawn_if_used = tx.keeps_rule(
+      "a run that's in use is withdrawn and not deleted, and no other is withdrawn",
+      is_withdrawn_if_used,
+    )
+    proved require kept_is_withdrawn_if_used
+
+    // This one is only checked, since a proof can't follow an index on disk through a loop.
+    removes_none_used = uploads.all_changes(
       before.uploads,
       (id, _, now) => now is not none or not after.is_in_use(id),
-    )
-    kept_used_runs = tx.keeps_rule("a run that an issued outlook uses is kept", keeps_used_runs)
-    proved require kept_used_runs
-
-    withdrawn_are_used = uploads.all_changes(
-      before.uploads,
-      (id, _, now) => now?.is_withdrawn != true or after.is_in_use(id),
     )
     leaves_none_unused = outlooks.all_old_rows(before.outlooks, outlook => {
       outlook.run_ids.all(run_id => not after.is_withdrawn(run_id) or after.is_in_use(run_id))
     })
 
-    kept_withdrawn_are_used = tx.keeps_rule(
-      "a withdrawn run is kept only while it's in use",
-      withdrawn_are_used and leaves_none_unused,
+    tx.guard_rule(
+      "a withdrawn run goes with the last issued outlook that uses it, and no sooner",
+      removes_none_used and leaves_none_unused,
     )
-    proved require kept_withdrawn_are_used
 
     // A proof starts from any state at all, so these are proved of one that's within the limit.
     tx.guard_rule("there are at most 100 models", models.size() <= max_models)

@@ -20,10 +20,15 @@ pub fn stored_archive(state: State, season: Season) -> Archive {
   }
 
   // The index has this order too, but a proof can't tell that its walk visits each row just once.
-  var runs = state.uploads.all()
-    .to_list()
-    .filter(((_, upload)) => not upload.is_withdrawn)
-    .map(((id, upload)) => Frozen.of(RunDetails { id, labels: upload.labels }))
+  var rows = state.uploads.all().to_list()
+  rows.retain(((_, upload)) => not upload.is_withdrawn)
+  prove every id: Text {
+    if state.uploads.row(id) is some(upload) and not upload.is_withdrawn {
+      any row in rows { row.0 == id }
+    }
+  }
+
+  var runs = rows.map(((id, upload)) => Frozen.of(RunDetails { id, labels: upload.labels }))
   runs.sort_by(run => (run.labels.model[..], run.labels.version[..], run.labels.start))
   Archive(season, runs)
 }

@@ -8,7 +8,12 @@ proof fn shown_pairs_are_sound(
   years: [Int],
   model: ModelResponse,
 ) {
-  require every run in archive.runs { state.uploads.row(run.id)?.labels == run.labels }
+  require every run in archive.runs {
+    state.uploads.row(run.id) is some(upload)
+      and upload.labels == run.labels
+      and not upload.is_withdrawn
+  }
+
   require model.shows(part, years)
   require every pairing in part.pairings {
     is_forecast(archive, pairing.forecast, part.model) and is_paired(archive, pairing, years)

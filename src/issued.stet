@@ -19,7 +19,9 @@ import ./state { database, Issued, max_issued, SavedOutlook, State }
 
 pub fn add_routes(edit router: http.Router<Text>) {
   router.read("GET /issued", list)
-  router.stream("GET /issued/:id", show)
+
+  // A stream can't go past its `cpu`, and this one looks up as many as 60,000 runs.
+  router.with(http.Options { cpu: 3s }, group => group.stream("GET /issued/:id", show))
   router.with(outlook_limits, group => {
     group.write("POST /issued", issue)
     group.write("DELETE /issued/:id", delete)  // Up to 60,000 withdrawn runs may go with it.

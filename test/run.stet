@@ -1,5 +1,6 @@
 // A short check of the built server, with real sockets and files: a large upload survives a kill,
-// and comes back through an outlook. slow/limits.py tries the largest sizes.
+// and comes back through an outlook, and then through an issued one after it's withdrawn.
+// slow/limits.py tries the largest sizes.
 import exec
 import json { Json }
 import settings
@@ -8,6 +9,8 @@ import web
 data Session is Json { token: Text }
 data Download is Json { id: Text }
 data Outlook is Json { years: List<Int>, downloads: List<Download> }
+data Summary is Json { id: Text }
+data Issued is Json { outlook: Outlook, withdrawn: List<Text> }
 
 const large_file_bytes = 64 << 20
 
@@ -36,6 +39,11 @@ fn upload(api: web.Client, year: Int, contents: [u8]) {
   )
 }
 
+fn check_file(api: web.Client, id: Str, uploaded: [u8]) {
+  file = api.request("/runs/{id}/file", web.Request { max_body: large_file_bytes })
+  if file.body != uploaded { panic("the forecast's file has changed") }
+}
+
 fn main() {
   url = settings.url("URL") else panic("URL isn't set")
   var api = web.Client { site: web.site(url) }, server = start()
@@ -52,8 +60,16 @@ fn main() {
   outlook = api.get_json<Outlook>("/outlook?first_month=2025-02&last_month=2025-04")
   if outlook.years.size != 30 or outlook.downloads.size != 31 { panic("a run is lost") }
 
-  file =
-    api.request("/runs/{outlook.downloads[0].id}/file", web.Request { max_body: large_file_bytes })
-  if file.body != forecast { panic("the forecast's file has changed") }
+  id = outlook.downloads[0].id
+  check_file(api, id, forecast)
+
+  summary = api.post_json<Summary>("/issued?name=x&first_month=2025-02&last_month=2025-04", `{}`)
+  _ = api.request("/runs/{id}", web.Request { method: "DELETE" })
+  upload(api, 2025, "corrected")
+  _ = exec.stop(server, :kill, 0s)
+  server = start()
+  issued = api.get_json<Issued>("/issued/{summary.id}")
+  if issued != Issued { outlook, withdrawn: [id] } { panic("the issued outlook has changed") }
+  check_file(api, id, forecast)
   if exec.stop(server, :term, 10s) is not :exited(0) { panic("the server didn't stop cleanly") }
 }

@@ -7,15 +7,15 @@ import server/http { Later, Request, Response, SignedIn, Staff }
 import server/verbs { Verbs }
 import ./deletions
 import ./draft { Draft, draft_of }
-import ./packing { decompress }
 import ./labels { Name }
 import ./outlook_route { in_turn, outlook_limits, OutlookQuery }
+import ./packing { decompress }
 import ./query { read_query, refuse_query }
 import ./reply { respond }
 import ./roles { check_role }
 import ./season { Season }
+import ./state { database, Issued, max_issued, State }
 import ./years { YearsWanted }
-import ./state { database, Issued, max_issued, SavedOutlook, State }
 
 pub fn add_routes(edit router: http.Router<Text>) {
   router.read("GET /issued", list)

@@ -42,6 +42,9 @@
   can't be issued.
 - An issued outlook is the outlook of one moment during its request. An upload or a new limit may
   come between that moment and `issued_at`, which is when it was saved.
+- If one of its runs is deleted or withdrawn before it's saved, it's worked out once more, and
+  deletions of runs wait for that. A deletion or a second try that has waited a minute gets 429
+  `busy`.
 - An issued outlook's name is formed and compared like a model's. Its id is never reused.
 - An issued outlook uses only the runs in its `downloads`. One that it lists as excluded can be
   deleted for good.

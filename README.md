@@ -3,6 +3,7 @@
 An HTTP service that assembles a seasonal outlook's input files from staggered model runs.
 Contributors upload labeled files. An analyst names a season, and gets each model's newest usable
 forecasts, their hindcasts for one shared set of years, and a reason for every run that's left out.
+An outlook can be issued, which keeps it and its files on record.
 
 ## Running it
 
@@ -27,6 +28,39 @@ The two admin settings add the first member, and are only needed once. In anothe
 That selects the 2026 run with the hindcasts for 2024 and 2025, and excludes 2023 as
 `year_not_used`. To fetch a file, `GET` its `download` path. To upload a real one, use `-T FILE`.
 
+## Issuing an outlook, and correcting a run
+    season='first_month=2026-02&last_month=2026-04&min_years=2&from_year=2024'
+    first_id() { grep -o '"id":"[^"]*"' | head -1 | cut -d'"' -f4; }
+
+    issued=$(curl -s -H "$auth" -X POST "$api/issued?name=FMA-2026&$season" | first_id)
+    run=$(curl -s -H "$auth" "$api/outlook?$season" | first_id)
+
+That puts the outlook on record, and finds its forecast. Suppose that file turns out to be wrong:
+
+    curl -H "$auth" -X DELETE $api/runs/$run
+    echo "corrected rain" | curl -H "$auth" -X POST -T - \
+      "$api/runs?model=CFS&version=v2&start=2026-01-06&first_month=2026-01&last_month=2026-09"
+
+    curl -H "$auth" $api/issued/$issued  # the same outlook, with the old run in `withdrawn`
+    curl -H "$auth" $api/runs/$run       # `issued_in` has the issued outlooks that it reached
+    curl -H "$auth" $api/runs/$run/file  # still "rain in 2026"
+    curl -H "$auth" -X POST "$api/issued?name=FMA-2026b&$season"  # uses the corrected run
+
+An issued outlook **uses** the runs in its `downloads`, and deleting one of those **withdraws** it.
+It leaves `GET /runs` and new outlooks, and its labels are free for a correction, but its links keep
+working. It still counts toward the limits on runs and space, its model can't be deleted, and
+deleting it again gets 409 `in_use`. It goes for good when an admin deletes the last issued outlook
+that uses it.
+
+Issuing has the refusals of `GET /outlook`, and these, which are 409s:
+
+| Error | When |
+|-|-|
+| `duplicate_name` | A kept issued outlook has exactly that name |
+| `empty_outlook` | No forecast is selected |
+| `too_large` | It has over 50,000 pairs of a forecast and a hindcast |
+| `too_many_issued` | 1,000 are kept already |
+
 ## Routes
 Each role may also do what those before it may: `analyst`, `contributor`, `admin`. An error is
 `{"error": code, "message": text}`. A write that repeats an `idempotency-key` header is done once.
@@ -34,10 +68,14 @@ Each role may also do what those before it may: `analyst`, `contributor`, `admin
 | Route | Who | What |
 |-|-|-|
 | `GET /outlook?first_month&last_month` | analyst | The season's files. It also takes `min_years` (10), `from_year` and `to_year` |
+| `POST /issued?name&first_month&last_month` | analyst | Issues the outlook for the query of `GET /outlook`, and gives a summary |
+| `GET /issued` | analyst | Every summary, the latest first |
+| `GET /issued/:id` | analyst | A summary, with its `outlook` and the ids of its `withdrawn` downloads |
+| `DELETE /issued/:id` | admin | Deletes it, and the withdrawn runs that no other uses |
 | `POST /runs?model&version&start&first_month&last_month` | contributor | Stores the body as a run's file |
 | `GET /runs` | analyst | A page of runs. It takes `model`, `limit` (100), and the last page's `next` as `from` |
-| `GET /runs/:id`, `GET /runs/:id/file` | analyst | A run's labels, size and SHA-256, or its file |
-| `DELETE /runs/:id` | its contributor, or an admin | Deletes a run |
+| `GET /runs/:id`, `GET /runs/:id/file` | analyst | A run's labels, size, SHA-256, `withdrawn` and `issued_in`, or its file |
+| `DELETE /runs/:id` | its contributor, or an admin | Deletes a run, or withdraws one that's in use |
 | `GET /models`, `GET /members` | analyst | Lists them |
 | `PUT /models/:name` | admin | Registers or changes a model: `{"run_limit"}` |
 | `DELETE /models/:name` | admin | Deletes a model that has no runs |
@@ -46,17 +84,23 @@ Each role may also do what those before it may: `analyst`, `contributor`, `admin
 | `POST /logout`, `PUT /me/password` | analyst | The second takes `{"old_password", "new_password"}` |
 | `GET /healthz` | anyone | Whether the server is ready |
 
-`GET /outlook`, `GET /runs` and `POST /runs` refuse a parameter that they don't take, such as
-`min_year`, with 400 `unknown_name` and the name in `field`.
+`GET /outlook`, and `GET` and `POST` on `/runs` and `/issued`, refuse a parameter that they don't
+take, such as `min_year`, with 400 `unknown_name` and the name in `field`.
 
 It holds up to 100 models, with limits of up to 100 forecasts, and 100,000 runs. A file may have
 16 GiB, and one member's files 1 TiB. At those limits an outlook takes about 1 to 20 seconds and a
 few hundred MB of memory. Two are worked out at a time, and one that has waited a minute for its
 turn gets 429 `busy`.
 
-Two more limits:
+Issued outlooks are kept on disk, so 1,000 of 1 MB fit a server with 512 MB of memory. The store
+also holds up to 350 MB of the disk in reserve. Data from before there were issued outlooks opens as
+it is, but going back to that release takes a backup.
+
+Three more limits:
 - Repeating an upload with its `idempotency-key` after the run was deleted replays the old reply
-  and stores nothing. Use a new key to upload it again.
+  and stores nothing. Use a new key to upload it again. The same goes for a deleted issued outlook.
+- Deleting an issued outlook with 60,000 withdrawn runs holds up other writes for about 5 seconds,
+  and their contributor's uploads for about 10 more.
 - A removed member's download may run on for some seconds.
 
 ## How an outlook is chosen
@@ -106,7 +150,8 @@ The reply has `years`, `downloads` with each selected file once, and `models`. E
   `min_years` of the wanted years whose season has ended.
 - The reply's pairs are the selected ones. `downloads` has exactly their files, once each, with
   the stored labels, size and SHA-256, and the run's own path.
-- Each of a model's runs is either selected or excluded, and never both.
+- Each of a model's runs that isn't withdrawn is either selected or excluded, and never both. A
+  withdrawn run is neither.
 - Each reason is true, and `missing_years` has just the years that the forecast lacks.
 
 The proofs about an empty outlook and `too_few_years` suppose that no run starts before 1900, and
@@ -115,15 +160,27 @@ next list covers both.
 
 **Proved** of every route that changes the stored data, and also checked on each change:
 - Only an admin changes a model. A run is added by a contributor or an admin in their own name, is
-  deleted only by its contributor or an admin, and is never edited.
+  deleted or withdrawn only by its contributor or an admin, and is never otherwise edited or
+  restored.
 - A new run has a file that isn't empty, starts in 1900 or later, and has its months in order.
 - A new run's model is registered, and a model that has runs isn't deleted.
-- No change goes past 100 models or 100,000 runs.
+- An outlook is issued in a member's own name, and is saved and deleted together with its summary.
+  Neither is ever edited, and only an admin deletes them.
+- When an outlook is issued, each run that it uses is stored, and none is withdrawn.
+- A run that isn't withdrawn is removed only if the store's index finds no issued outlook that uses
+  it, and is withdrawn only if it finds one. That the index finds the right ones is only tested.
+- No change goes past 100 models, 100,000 runs or 1,000 issued outlooks.
+
+It's also proved that the list of runs that's made for an issued outlook is just its `downloads`, in
+order. That this list is the one that's saved is only tested.
 
 The proofs take the store library's word for what its tables do, and the role that sign-in gives a
 change. They say nothing of a request that panics or runs out of time or memory.
 
-**Only checked on each change:** that a model, a version and a start date are never stored twice.
+**Only checked on each change:**
+- No two runs that aren't withdrawn share a model, a version and a start date, and no two issued
+  outlooks share a name.
+- A withdrawn run goes with the last issued outlook that uses it, and no sooner.
 
 **Only tested:**
 - Against a plain version of the rules, on generated runs that start from October to February:
@@ -134,8 +191,12 @@ change. They say nothing of a request that panics or runs out of time or memory.
   greater id (also after a restart, or when the clock goes back), that a start in the future is
   refused, sign-in and who may read, a download's bytes, requests that race, the 429 after a
   minute's wait, and uploads through crashes, power failures and disk faults.
+- Of issuing: that what's read back is the reply of `GET /outlook`, the refusals, repeats,
+  `withdrawn` and `issued_in`, a withdrawn run's bytes and its count toward space, and issuing,
+  withdrawing and deleting through races, crashes, power failures and disk faults.
 - On the built server: a kill (test/run.stet), and the largest file, the largest and slowest
-  outlooks, four at once in 512 MB, and so many at once that some get 429 (slow/limits.py, which is
-  run by hand).
+  outlooks, four at once in 512 MB, so many at once that some get 429, 1,000 issued outlooks in
+  512 MB and the refusal of one more, the largest ones, and issuing during steady deletions
+  (slow/limits.py, which is run by hand).
 
 Nothing checks that a file's contents match its labels.

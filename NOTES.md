@@ -1,5 +1,10 @@
 # Notes
 
+## Open questions
+- Should `leave_out` accept a withdrawn run's id? A named run is listed as `left_out`, but rule 10
+  keeps a withdrawn run out of every new outlook. For now it gets 400 `unknown_run`, as a deleted
+  run's does. The other choice is to accept it and not list it.
+
 ## Rules that must always hold
 1. A forecast is never paired with hindcasts from another model, version or starting month.
 2. Every selected run covers the whole season: a forecast in the outlook's year, and a hindcast in
@@ -8,7 +13,8 @@
    years are all different, lie in the range that was asked for, and number at least `min_years`.
    Each one's season has ended.
 4. No model contributes more forecasts than its limit, or the same one twice. A usable forecast is
-   never passed over for an older one, and an outlook is empty only if no forecast is usable.
+   never passed over for an older one, and an outlook is empty only if no forecast is usable. A run
+   that `leave_out` names isn't usable in that outlook, as a forecast or as a hindcast.
 5. Every run that isn't withdrawn is either in the outlook or excluded with a true reason.
 6. A download is exactly the file that was uploaded under those labels, and an upload that was
    acknowledged is kept until its contributor or an admin deletes it.
@@ -19,6 +25,8 @@
 9. Until an admin deletes it, an issued outlook's `outlook` never changes, and each of its downloads
    gives the bytes that were uploaded, whatever else happens, including races and crashes.
 10. A withdrawn run is never in a new outlook, and is kept only while an issued outlook uses it.
+11. A run that's left out is never among that outlook's downloads.
+12. Leaving a run out affects that outlook alone. It changes no run, and nobody else's outlook.
 
 ## Other rules
 - Those five routes answer a name that they don't take, with or without a value, with 400
@@ -35,6 +43,12 @@
   forecast gets one for each year.
 - A forecast is worth more than years of history, down to `min_years`. Otherwise a December start
   would be lost whenever its hindcasts are one year out of step with January's.
+- An outlook is chosen as if the runs in `leave_out` weren't stored, and the other runs' reasons are
+  given on those terms. So if a hindcast is left out, the next nearest takes its place. If there's
+  none, every model loses that year, or else its forecast gives way.
+- The ids in `leave_out` are looked up when the outlook is worked out, so `unknown_run` comes after
+  the wait for a turn, and before any 409. A repeat under an idempotency key still gets its first
+  reply after a run that it left out is deleted.
 - A season has 1 to 12 months. One that crosses New Year belongs to the year in which it begins.
 - `GET /outlook` saves nothing. It's worked out from the runs and limits of that moment, even for a
   season in the past, so issue it to have a record of it.
@@ -46,8 +60,8 @@
   deletions of runs wait for that. A deletion or a second try that has waited a minute gets 429
   `busy`.
 - An issued outlook's name is formed and compared like a model's. Its id is never reused.
-- An issued outlook uses only the runs in its `downloads`. One that it lists as excluded can be
-  deleted for good.
+- An issued outlook uses only the runs in its `downloads`. One that it lists as excluded, even as
+  `left_out`, can be deleted for good.
 - A withdrawn run still counts toward the 100,000 runs and its contributor's space, and keeps its
   model from being deleted.
 - Each forecast is judged alone, so a model may contribute forecasts of two versions. If they start

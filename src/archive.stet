@@ -15,12 +15,18 @@ fn start_key(run: Run, years_earlier: Int = 0) -> StartKey {
   (model, version, start.year - years_earlier, start.month)
 }
 
+// An outlook is chosen from `runs`. `all_runs` also has those whose ids are in `leave_out`, which
+// are only there to be listed as excluded.
 pub type Archive {
   pub readonly season: Season,
+  pub readonly all_runs: List<Run>,
+  pub readonly leave_out: Set<Text>,
   pub readonly runs: List<Run>,
   by_start: Map<StartKey, List<Run>>,
 }
-  claim @runs.all_distinct(run => run.id)
+  claim @all_runs.all_distinct(run => run.id) and @runs.all_distinct(run => run.id)
+  claim every run in @all_runs { @leave_out.has(run.id) or @runs.has(run) }
+  claim every run in @runs { @all_runs.has(run) and not @leave_out.has(run.id) }
   claim every run in @runs {
     @by_start.get(start_key(run)) is some(group) and group.has(run)
   }
@@ -28,12 +34,13 @@ pub type Archive {
     every run in group { @runs.has(run) and start_key(run) == key }
   }
 
-pub fn Archive.new(season: Season, take runs: List<Run>) -> Archive {
-  proved require runs.all_distinct(run => run.id)
-  claim result.season == season and result.runs == runs
+pub fn Archive.new(season: Season, take all_runs: List<Run>, leave_out: Set<Text>) -> Archive {
+  proved require all_runs.all_distinct(run => run.id)
+  claim result.season == season and result.all_runs == all_runs and result.leave_out == leave_out
 
+  runs = all_runs.filter(run => not leave_out.has(run.id))
   by_start = runs.group_by(run => start_key(run))
-  Archive { season, runs, by_start }
+  Archive { season, all_runs, leave_out, runs, by_start }
 }
 
 // A hindcast starts in the same calendar month as its forecast, and just as far ahead of its own

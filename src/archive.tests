@@ -6,6 +6,7 @@ fn start_of_hindcast(past_runs: [Text]) -> Text? {
   archive = Archive(
     samples.season("2027-02", "2027-04"),
     past_runs.map(text => samples.run(text)) + [forecast],
+    Set(),
   )
   expect archive.hindcast(forecast, 2027) is none  // It isn't its own hindcast.
   archive.hindcast(forecast, 2000).map(run => "{run.labels.start}")

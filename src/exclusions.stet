@@ -1,4 +1,4 @@
-// Says why each run that isn't in an outlook was left out.
+// Says why each run that isn't in an outlook was excluded.
 import json { Json }
 import ./archive { Archive, is_hindcast, Run }
 import ./outlook { Contribution }
@@ -6,6 +6,7 @@ import ./pairing { has_hindcast, has_hindcasts, is_forecast, is_newer, outranks,
 import ./season { covers_whole_season }
 
 pub table Reason        | message: Str {
+  left_out              | "The request named it in leave_out."
   does_not_cover_season | "It doesn't cover the whole season in a year for which it could be used."
 
   // These are for a forecast, which is a run that covers the season in the outlook's year.
@@ -28,7 +29,8 @@ pub data Exclusion { run: Run, reason: Reason, missing_years: List<Int> = [] }
 
 // What each reason means, as README.md gives it.
 pub spec fn Exclusion.is_true(self, archive: Archive, part: Contribution, years: [Int]) -> Bool {
-  if not archive.runs.has(@run) or @run.labels.model != part.model { return false }
+  if not archive.all_runs.has(@run) or @run.labels.model != part.model { return false }
+  if archive.leave_out.has(@run.id) { return @reason is :left_out }
   if covers_whole_season(@run.labels, archive.season, archive.season.first_month.year) {
     @is_true_of_forecast(archive, part, years)
   } else {
@@ -95,7 +97,7 @@ spec fn could_serve(archive: Archive, part: Contribution, run: Run, year: Int) -
 pub fn exclusions_from(archive: Archive, part: Contribution, years: [Int]) -> List<Exclusion> {
   proved require part.is_sound(archive, years)
   claim every exclusion in result { exclusion.is_true(archive, part, years) }
-  claim every run in archive.runs {
+  claim every run in archive.all_runs {
     if run.labels.model == part.model {
       uses_run(part.pairings, run.id) or any exclusion in result { exclusion.run == run }
     }
@@ -104,9 +106,11 @@ pub fn exclusions_from(archive: Archive, part: Contribution, years: [Int]) -> Li
   claim every exclusion in result { not uses_run(part.pairings, exclusion.run.id) }
 
   used = run_ids(part.pairings)
-  left_out = archive.runs.filter(run => run.labels.model == part.model and not used.has(run.id))
-  left_out.map(run => {
-    if archive.season.is_covered(run.labels, archive.season.year()) {
+  unused = archive.all_runs.filter(run => run.labels.model == part.model and not used.has(run.id))
+  unused.map(run => {
+    if archive.leave_out.has(run.id) {
+      Exclusion { run, reason: :left_out }
+    } else if archive.season.is_covered(run.labels, archive.season.year()) {
       exclude_forecast(archive, part, years, run)
     } else {
       Exclusion { run, reason: why_not_hindcast(archive, part, years, run) }

@@ -163,11 +163,18 @@ fn Plain.is_true(
   }
 }
 
-// Returns the selected forecasts, and whether a newer one had to give way.
-fn check_outlook(plain: Plain, limits: [ModelLimit], wanted: YearsWanted) -> (List<Run>, Bool) {
+// Returns the selected forecasts, and whether a newer one had to give way. The plain rules never
+// see the runs in `left_out`.
+fn check_outlook(
+  stored: Plain,
+  limits: [ModelLimit],
+  wanted: YearsWanted,
+  left_out: [Run] = [],
+) -> (List<Run>, Bool) {
+  plain = Plain { runs: stored.runs.filter(run => not left_out.has(run)), season: stored.season }
   YearsWanted { min_years, from_year, to_year } = wanted
   window = List.filled_by(to_year - from_year + 1, i => from_year + i)
-  archive = Archive(plain.season, plain.runs)
+  archive = Archive(stored.season, stored.runs, Set.of(left_out.map(run => copy run.id)))
   Outlook { years, contributions } = assemble(archive, limits, wanted)
   expect years == plain.years(limits, window, min_years)
 
@@ -195,11 +202,18 @@ fn check_outlook(plain: Plain, limits: [ModelLimit], wanted: YearsWanted) -> (Li
     }
 
     excluded = exclusions_from(archive, part, years)
-    for exclusion in excluded { expect plain.is_true(exclusion, limits[i], chosen, years) }
-    for run in plain.runs {
+    for exclusion in excluded {
+      if left_out.has(exclusion.run) {
+        expect exclusion.reason is :left_out
+      } else {
+        expect plain.is_true(exclusion, limits[i], chosen, years)
+      }
+    }
+
+    for run in stored.runs {
       is_used = part.pairings.any(pairing => pairing.forecast == run or pairing.hindcasts.has(run))
-      is_left_out = run.labels.model == part.model and not is_used
-      expect excluded.count(exclusion => exclusion.run == run) == if is_left_out { 1 } else { 0 }
+      is_excluded = run.labels.model == part.model and not is_used
+      expect excluded.count(exclusion => exclusion.run == run) == if is_excluded { 1 } else { 0 }
     }
   }
 
@@ -213,6 +227,7 @@ test "an outlook agrees with a plain reading of the rules" (
   extra_years: Choice,
   years_cut_off: Choice,
   season: Choice,
+  picks: List<u8>,
 ) {
   (first, last) = [("2027-02", "2027-04"), ("2027-01", "2027-03"), ("2026-12", "2027-02")][season]
   plain = Plain { runs: runs_of(all_series), season: samples.season(first, last) }
@@ -228,6 +243,13 @@ test "an outlook agrees with a plain reading of the rules" (
   }
 
   _ = check_outlook(plain, limits, wanted)
+  if plain.runs.is_empty() { return }
+  _ = check_outlook(
+    plain,
+    limits,
+    wanted,
+    picks.map(pick => plain.runs[Int(pick) % plain.runs.size]),
+  )
 }
 
 // Gives each model forecasts from December 2026 and January 2027, with gaps in their histories.
@@ -268,4 +290,23 @@ test "so does a February to April outlook, from forecasts of both December and J
   }
 
   expect with_both_months >= 100 and with_giving_way >= 100
+}
+
+test "so does one that leaves out a selected forecast, and some other runs" {
+  set_time_limit(120s)
+  var rng = random.new(2), with_replacement = 0
+  for _ in 0..150 {
+    plain = Plain { runs: usual_runs(edit rng), season: samples.season("2027-02", "2027-04") }
+    limits = model_names.map(model => ModelLimit { model, run_limit: 1 + rng.below(3) })
+    wanted = YearsWanted { min_years: 1 + rng.below(4), from_year: 2021, to_year: 2027 }
+    (before, _) = check_outlook(plain, limits, wanted)
+    doubtful = rng.choice(before) else continue
+    others = plain.runs.filter(_ => rng.below(10) == 0)
+    (after, _) = check_outlook(plain, limits, wanted, others + [doubtful])
+    if after.any(run => run.labels.model == doubtful.labels.model and not before.has(run)) {
+      with_replacement += 1
+    }
+  }
+
+  expect with_replacement >= 30
 }

@@ -30,9 +30,11 @@ pub fn yearly(model_and_version: Str, day: Str, years: [Int]) -> List<Run> {
   years.map(year => run("{model_and_version} {year}-{day} {year}-01 {year}-06"))
 }
 
-// Returns an archive for February to April 2027.
-pub fn autumn_archive(groups: [List<Run>]) -> Archive {
-  Archive(season("2027-02", "2027-04"), groups.flat_map(runs => copy runs))
+// Returns an archive for February to April 2027. `leave_out` has runs' names, as `name` gives them.
+pub fn autumn_archive(groups: [List<Run>], leave_out: [Str] = []) -> Archive {
+  runs = groups.flat_map(group => copy group)
+  ids = runs.filter(it => leave_out.has(name(it))).map(it => copy it.id)
+  Archive(season("2027-02", "2027-04"), runs, Set.of(ids))
 }
 
 // Returns a run's version and start, as in "v2 2027-01-05".

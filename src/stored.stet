@@ -30,7 +30,7 @@ pub fn stored_archive(state: State, season: Season) -> Archive {
 
   var runs = rows.map(((id, upload)) => Frozen.of(RunDetails { id, labels: upload.labels }))
   runs.sort_by(run => (run.labels.model[..], run.labels.version[..], run.labels.start))
-  Archive(season, runs)
+  Archive(season, runs, Set())
 }
 
 // Returns every model's limit, by its name.

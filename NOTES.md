@@ -49,6 +49,8 @@
 - The ids in `leave_out` are looked up when the outlook is worked out, so `unknown_run` comes after
   the wait for a turn, and before any 409. A repeat under an idempotency key still gets its first
   reply after a run that it left out is deleted.
+- A `leave_out` that has over 100 pieces, is given twice, or can't be percent-decoded as UTF-8 gets
+  400 `bad_request`, whatever ids it has.
 - A season has 1 to 12 months. One that crosses New Year belongs to the year in which it begins.
 - `GET /outlook` saves nothing. It's worked out from the runs and limits of that moment, even for a
   season in the past, so issue it to have a record of it.

@@ -22,7 +22,7 @@ fn reply_with(forecasts: Int, years: Int) -> OutlookResponse {
 
   wanted = YearsWanted { min_years: 1, from_year: 1900, to_year: 9999 }
   today = Date.of(2027, 1, 1) else panic("that's a date")
-  reply.respond(state, samples.season("2027-02", "2027-04"), wanted, today)
+  reply.respond(state, samples.season("2027-02", "2027-04"), wanted, Set(), today)
 }
 
 fn add_run(edit state: State, labels: Str) {

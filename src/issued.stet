@@ -8,6 +8,7 @@ import server/verbs { Verbs }
 import ./deletions
 import ./draft { Draft, draft_of }
 import ./labels { Name }
+import ./leave_out { are_all_runs, unknown_run }
 import ./outlook_route { in_turn, outlook_limits, OutlookQuery }
 import ./packing { decompress }
 import ./query { read_query, refuse_query }
@@ -53,25 +54,37 @@ data IssueQuery is http.Query { name: Name, outlook: Flat<OutlookQuery> }
 // deletions wait.
 fn issue(member: SignedIn<Text>, request: Request, unread: Later<IssueQuery>) -> Response {
   query = read_query(request, unread)
-  (season, wanted) = query.outlook.value.validate()
+  (season, wanted, leave_out) = query.outlook.value.validate()
   in_turn(() => {
-    save(member, request, query, work_out(request, season, wanted)) catch e {
+    save(member, request, query, work_out(request, season, wanted, leave_out)) catch e {
       if e.status != 429 or e.code != "busy" { fail e }
-      deletions.pause_during(() => save(member, request, query, work_out(request, season, wanted)))
+      deletions.pause_during(
+        () => save(member, request, query, work_out(request, season, wanted, leave_out))
+      )
     }
   })
 }
 
-fn work_out(request: Request, season: Season, wanted: YearsWanted) -> Draft {
+// Returns none if `leave_out` has an id that isn't a run's.
+fn work_out(request: Request, season: Season, wanted: YearsWanted, leave_out: Set<Text>) -> Draft? {
   today = time.date(Clock.now())
-  database.read(request, state => draft_of(respond(state, season, wanted, today)))
+  database.read(request, state => {
+    if not are_all_runs(state, leave_out) { return none }
+    some(draft_of(respond(state, season, wanted, leave_out, today)))
+  })
 }
 
-// Every 409 comes from inside the write, so that a repeat gets its first reply whatever has
-// changed.
-fn save(member: SignedIn<Text>, request: Request, query: IssueQuery, draft: Draft) -> Response {
-  OutlookQuery { first_month, last_month, min_years, from_year, to_year } = query.outlook.value
+// `unknown_run` and every 409 come from inside the write, so that a repeat gets its first reply
+// whatever has changed.
+fn save(
+  member: SignedIn<Text>,
+  request: Request,
+  query: IssueQuery,
+  worked_out: Draft?,
+) -> Response {
+  OutlookQuery { first_month, last_month, min_years, from_year, to_year, .. } = query.outlook.value
   database.write(request, member, (state, tx) => {
+    draft = worked_out else fail unknown_run()
     check_room(state, query.name)
     outlook = draft.outlook()
     if not outlook.run_ids.all(run_id => state.is_current(run_id)) {

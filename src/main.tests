@@ -1030,6 +1030,168 @@ test "whatever fails, an issued outlook keeps its files, and a withdrawn run has
   })
 }
 
+const fma_2026 = "first_month=2026-02&last_month=2026-04"
+
+// The ids of A's forecasts of 15 and 1 January 2026, and of B's of 1 January.
+data Forecasts { newer_a: Text, older_a: Text, b: Text }
+
+fn add_newer_forecast(team: Team) -> Forecasts {
+  Forecasts {
+    newer_a: upload_to_july(team.contributor, "A", "2026-01-15", "all zeros"),
+    older_a: run_id(team.analyst, "A", "2026-01-01"),
+    b: run_id(team.analyst, "B", "2026-01-01"),
+  }
+}
+
+fn outlook_without(client: TestClient, ids: Str) -> Reply {
+  client.get("/outlook?{fma_2026}&leave_out={ids}")
+}
+
+// Returns one field of each of A's and B's `forecasts`, or of their `excluded`.
+fn of_both(outlook: Reply, list: Str, field: Str) -> List<Text> {
+  column(outlook, "models.0.{list}", field) + column(outlook, "models.1.{list}", field)
+}
+
+fn excluded_as(outlook: Reply, reason: Str) -> List<Text> {
+  (ids, reasons) = (of_both(outlook, "excluded", "id"), of_both(outlook, "excluded", "reason"))
+  List.filled_by(ids.size, i => i).filter(i => reasons[i] == reason).map(i => ids[i])
+}
+
+fn expect_selection(outlook: Reply, forecasts: List<Text>, first_year: Int) {
+  expect of_both(outlook, "forecasts", "id") == forecasts
+  expect outlook.json_at("years")
+    == json.encode(List.filled_by(2026 - first_year, i => first_year + i))
+}
+
+test "the next newest forecast takes the place of one that's left out, in that outlook alone"
+    with scenarios {
+  with_server(() => {
+    team = team_with_runs()
+    (ann, Forecasts { newer_a, older_a, b }) = (team.analyst, add_newer_forecast(team))
+    without = outlook_without(ann, newer_a)
+    expect_selection(without, [older_a, b], 2015)
+    expect without.int_at("downloads.size") == 24 and without.json_at("models.1.excluded") == "[]"
+    expect without.json_at("models.0.excluded").replace(newer_a, "N")
+      == `[{"id":"N","version":"1","start":"2026-01-15","reason":"left_out",`
+        + `"message":"The request named it in leave_out."}]`
+    for comma in [",", "%2C"] {
+      expect outlook_without(ann, "{newer_a}{comma}{newer_a}").body == without.body
+    }
+
+    usual = ann.get("/outlook?{fma_2026}")
+    expect_selection(usual, [newer_a, b], 2015)
+    expect excluded_as(usual, "over_limit") == [older_a]
+    expect outlook_without(ann, "").body == usual.body
+
+    unneeded = outlook_without(ann, older_a)
+    expect_selection(unneeded, [newer_a, b], 2015)
+    expect of_both(unneeded, "excluded", "id") == [older_a]
+    expect excluded_as(unneeded, "left_out") == [older_a]
+  })
+}
+
+test "a model whose forecasts are all left out contributes nothing" with scenarios {
+  with_server(() => {
+    team = team_with_runs()
+    (ann, Forecasts { newer_a, older_a, b }) = (team.analyst, add_newer_forecast(team))
+    only_b = outlook_without(ann, "{newer_a},{older_a}")
+    expect_selection(only_b, [b], 2015)
+    expect column(only_b, "downloads", "model") == List<Text>.filled(12, "B")
+    expect excluded_as(only_b, "no_forecast")
+      == column(ann.get("/runs?model=A"), "runs", "id")[..11]
+
+    all_three = "{b},{older_a},{newer_a}"
+    empty = outlook_without(ann, all_three)
+    expect empty.status() == 200
+    expect empty.json_at("years") == "[]" and empty.json_at("downloads") == "[]"
+    expect excluded_as(empty, "left_out") == [older_a, newer_a, b]
+    expect excluded_as(empty, "no_forecast").size == 22
+    expect_conflict(try_issue(ann, "x", "{fma_2026}&leave_out={all_three}"), "empty_outlook")
+  })
+}
+
+// Uploads B's runs of version 2, which start on 2 January of 2016 to 2026. Returns their ids.
+fn upload_new_version(client: TestClient) -> List<Text> {
+  List.filled_by(11, i => 2016 + i).map(year => {
+    upload(client, "B 2 {year}-01-02 {year}-01 {year}-07", "rain").text_at("id")
+  })
+}
+
+test "a forecast that's left out doesn't shorten the history" with scenarios {
+  with_server(() => {
+    team = team_with_runs()
+    (ann, Forecasts { newer_a, b, .. }) = (team.analyst, add_newer_forecast(team))
+    new_version = upload_new_version(team.contributor)
+    expect_selection(ann.get("/outlook?{fma_2026}"), [newer_a, new_version[10]], 2016)
+    without = outlook_without(ann, new_version[10])
+    expect_selection(without, [newer_a, b], 2015)
+    expect excluded_as(without, "other_version") == new_version[..10]
+  })
+}
+
+fn expect_bad_leave_out(client: TestClient, ids: Str, code: Str) {
+  reply = outlook_without(client, ids)
+  expect reply.status() == 400
+  expect reply.text_at("error") == code and reply.text_at("field") == "leave_out"
+  issuing = try_issue(client, "x", "{fma_2026}&leave_out={ids}")
+  expect issuing.status() == 400 and issuing.body == reply.body
+}
+
+test "leave_out is refused unless it has at most 100 pieces, and each is a run's id"
+    with scenarios {
+  with_server(() => {
+    team = team_with_runs()
+    (ann, id) = (team.analyst, add_newer_forecast(team).newer_a)
+    for ids in [
+      "nope",
+      "{id},",
+      ",{id}",
+      ",",
+      "{id},,{id}",
+      "{id},nope",
+      "{id},+{id}",
+      "%20",
+      "%00",
+    ] {
+      expect_bad_leave_out(ann, ids, "unknown_run")
+    }
+
+    hundred = List.filled(100, id).join(",")
+    expect outlook_without(ann, hundred).body == outlook_without(ann, id).body
+    expect_bad_leave_out(ann, "{hundred},{id}", "bad_request")
+
+    // A value that can't be decoded has no pieces, and is refused as in any other parameter.
+    expect_bad_leave_out(ann, "%FF", "bad_request")
+
+    // Neither of two values may be dropped, since its run would then be among the downloads.
+    expect_bad_leave_out(ann, "{id}&leave_out=", "bad_request")
+    expect issued_ids(ann).is_empty()
+    expect outlook_without(anonymous(), "nope").status() == 401
+    expect try_issue(anonymous(), "x", "{fma_2026}&leave_out=nope").status() == 401
+    expect_unknown_name(ann.get("/runs?leave_out={id}"), "leave_out")
+  })
+}
+
+test "an issued outlook lists the runs that it left out, and doesn't keep them" with scenarios {
+  with_server(() => {
+    team = team_with_runs()
+    (ann, Forecasts { newer_a, older_a, b }) = (team.analyst, add_newer_forecast(team))
+    newer_b = upload_new_version(team.contributor)[10]
+    summary = try_issue(ann, "FMA-2026", "{fma_2026}&leave_out={newer_a},{newer_b}")
+    expect summary.status() == 201 and summary.body.ends_with(`"from_year":1900,"to_year":9999}`)
+    (x, outlook) = (summary.text_at("id"), outlook_without(ann, "{newer_b},{newer_a}"))
+    expect_selection(outlook, [older_a, b], 2015)
+    expect excluded_as(outlook, "left_out") == [newer_a, newer_b]
+    expect saved_outlook(ann, x) == outlook.body
+
+    issued = ann.get("/issued/{x}")
+    expect_run(ann, newer_a, false, [])
+    expect team.contributor.delete("/runs/{newer_a}").status() == 204
+    expect ann.get("/runs/{newer_a}").status() == 404
+    expect ann.get("/issued/{x}").body == issued.body
+  })
+}
+
 // An outlook takes no simulated time, so this stands in for one that takes 70 seconds.
 fn hold_a_turn(_: http.SignedIn<Text>) {
   _ = slots.run_when_free("outlooks", () => 2, 1s, () => tasks.sleep(70s))

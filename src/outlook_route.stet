@@ -6,6 +6,7 @@ import server/http { Later, Request, Response, SignedIn }
 import server/slots
 import server/verbs { Verbs }
 import ./labels { earliest_year }
+import ./leave_out { are_all_runs, ids_in, RunIds, unknown_run }
 import ./query { read_query }
 import ./reply { respond }
 import ./season { Season, season_of }
@@ -32,15 +33,17 @@ pub data OutlookQuery is http.Query {
   min_years: YearCount = 10,
   from_year: Year = earliest_year,
   to_year: Year = 9999,
+  leave_out: RunIds = "",
 }
 
-// Fails with 400 if the season or the range of years is impossible.
-pub fn OutlookQuery.validate(self) -> (Season, YearsWanted) {
-  OutlookQuery { first_month, last_month, min_years, from_year, to_year } = self
+// Returns the season, the years and the ids to leave out. Fails with 400 if the season or the range
+// of years is impossible.
+pub fn OutlookQuery.validate(self) -> (Season, YearsWanted, Set<Text>) {
+  OutlookQuery { first_month, last_month, min_years, from_year, to_year, leave_out } = self
   season = season_of(first_month, last_month)
     else fail error.bad_request("A season has 1 to 12 months.", code: "bad_season")
   error.check(from_year <= to_year, "to_year is before from_year.", code: "years_reversed")
-  (season, YearsWanted { min_years, from_year, to_year })
+  (season, YearsWanted { min_years, from_year, to_year }, ids_in(leave_out))
 }
 
 // Runs `work` when it's this outlook's turn, or fails with 429 after a minute's wait.
@@ -50,12 +53,15 @@ pub fn in_turn<R>(work: fn() -> R fails error.Error) -> R {
 }
 
 fn show(_: SignedIn<Text>, request: Request, query: Later<OutlookQuery>) -> Response {
-  (season, wanted) = read_query(request, query).validate()
+  (season, wanted, leave_out) = read_query(request, query).validate()
   today = time.date(Clock.now())
 
   // The JSON can be long, so it's written inside the read, where other requests get their turns.
   body = in_turn(() => {
-    database.read(request, state => json.encode(respond(state, season, wanted, today)))
+    database.read(request, state => {
+      if not are_all_runs(state, leave_out) { fail unknown_run() }
+      json.encode(respond(state, season, wanted, leave_out, today))
+    })
   })
 
   http.json(200, body)

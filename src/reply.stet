@@ -40,12 +40,18 @@ data ExclusionResponse {
   missing_years: List<Int>?,
 }
 
-pub fn respond(state: State, season: Season, wanted: YearsWanted, today: Date) -> OutlookResponse {
+pub fn respond(
+  state: State,
+  season: Season,
+  wanted: YearsWanted,
+  leave_out: Set<Text>,
+  today: Date,
+) -> OutlookResponse {
   claim result.first_month == season.first_month and result.last_month == season.last_month
   claim result.shows(
-    stored_archive(state, season),
+    stored_archive(state, season, leave_out),
     assemble(
-      stored_archive(state, season),
+      stored_archive(state, season, leave_out),
       stored_limits(state),
       wanted.in_the_past(season, today),
     ),
@@ -81,7 +87,7 @@ pub fn respond(state: State, season: Season, wanted: YearsWanted, today: Date) -
     every run in model.excluded { state.uploads.row(run.id)?.is_withdrawn == false }
   }
 
-  archive = stored_archive(state, season)
+  archive = stored_archive(state, season, leave_out)
   outlook = assemble(archive, stored_limits(state), wanted.in_the_past(season, today))
   (years, parts) = (outlook.years, outlook.contributions)
   models = parts.map(part => describe_model(archive, part, years))
@@ -197,11 +203,11 @@ fn describe_model(archive: Archive, part: Contribution, years: [Int]) -> ModelRe
   claim result.shows(part, years)
   claim result.gives_true_reasons(archive, part, years)
   claim every shown in result.excluded {
-    any run in archive.runs { run.id == shown.id }
+    any run in archive.all_runs { run.id == shown.id }
   }
 
   claim every id: Text { result.selects(id) == uses_run(part.pairings, id) }
-  claim every run in archive.runs {
+  claim every run in archive.all_runs {
     if run.labels.model == part.model { result.selects(run.id) != result.excludes(run.id) }
   }
 

@@ -5,9 +5,9 @@ import ./state { State }
 import ./years { ModelLimit }
 
 // Returns every run that isn't withdrawn, by model, version and start date.
-pub fn stored_archive(state: State, season: Season) -> Archive {
-  claim result.season == season
-  claim every run in result.runs {
+pub fn stored_archive(state: State, season: Season, leave_out: Set<Text>) -> Archive {
+  claim result.season == season and result.leave_out == leave_out
+  claim every run in result.all_runs {
     state.uploads.row(run.id) is some(upload)
       and upload.labels == run.labels
       and not upload.is_withdrawn
@@ -15,7 +15,7 @@ pub fn stored_archive(state: State, season: Season) -> Archive {
 
   claim every id: Text {
     if state.uploads.row(id) is some(upload) and not upload.is_withdrawn {
-      any run in result.runs { run.id == id }
+      any run in result.all_runs { run.id == id }
     }
   }
 
@@ -30,7 +30,7 @@ pub fn stored_archive(state: State, season: Season) -> Archive {
 
   var runs = rows.map(((id, upload)) => Frozen.of(RunDetails { id, labels: upload.labels }))
   runs.sort_by(run => (run.labels.model[..], run.labels.version[..], run.labels.start))
-  Archive(season, runs, Set())
+  Archive(season, runs, leave_out)
 }
 
 // Returns every model's limit, by its name.

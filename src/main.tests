@@ -1192,6 +1192,103 @@ test "an issued outlook lists the runs that it left out, and doesn't keep them" 
   })
 }
 
+test "leaving out a year's only hindcast costs every model that year, or else its forecast"
+    with scenarios {
+  with_server(() => {
+    ann = team_with_runs().analyst
+    hindcast = run_id(ann, "B", "2020-01-01")
+    shorter = outlook_without(ann, hindcast)
+    expect shorter.json_at("years") == "[2015,2016,2017,2018,2019,2021,2022,2023,2024,2025]"
+    expect shorter.int_at("downloads.size") == 22
+    expect excluded_as(shorter, "year_not_used") == [run_id(ann, "A", "2020-01-01")]
+
+    only_a = outlook_without(ann, "{hindcast}&min_years=11")
+    expect column(only_a, "downloads", "model") == List<Text>.filled(12, "A")
+    expect excluded_as(only_a, "missing_hindcasts") == [run_id(ann, "B", "2026-01-01")]
+    expect only_a.json_at("models.1.excluded.11.missing_years") == "[2020]"
+    for outlook in [shorter, only_a] {
+      expect excluded_as(outlook, "left_out") == [hindcast]
+      expect not column(outlook, "downloads", "id").has(hindcast)
+    }
+  })
+}
+
+test "a run that's deleted or withdrawn can't be left out, but a repeat gets its first reply"
+    with scenarios {
+  with_server(() => {
+    team = team_with_runs()
+    (ann, doubtful) = (team.analyst, add_newer_forecast(team).newer_a)
+    is_withdrawn = each(false, true)
+    if is_withdrawn { _ = issue(ann, "earlier") }
+    (keyed, query) =
+      (ann.with_header("idempotency-key", "one key"), "{fma_2026}&leave_out={doubtful}")
+    first = try_issue(keyed, "x", query)
+    expect first.status() == 201
+    expect team.contributor.delete("/runs/{doubtful}").status() == 204
+    expect ann.get("/runs/{doubtful}").status() == if is_withdrawn { 200 } else { 404 }
+
+    // This issues under the name that's taken, so it also shows that the 400 comes before a 409.
+    expect_bad_leave_out(ann, doubtful, "unknown_run")
+    repeat = try_issue(keyed, "x", query)
+    expect repeat.status() == 201 and repeat.body == first.body
+    expect_conflict(try_issue(keyed, "x", fma_2026), "key_reused")
+  })
+}
+
+test "members who leave out different runs at once each get their own outlook" with scenarios {
+  set_time_limit(120s)
+  with_server(() => {
+    admin = log_in("boss")
+    [newest, second, third] = upload_forecasts(admin, 3) else panic("there are three")
+    clients = [new_member(admin, "ann", :analyst), new_member(admin, "bo", :analyst), admin]
+    queries = [newest, "{newest},{second}", ""].map(ids => "{one_year}&leave_out={ids}")
+    runs = admin.get("/runs")
+    replies = simulate(only: [], () => tasks.map_index(4, i => {
+      if i < 3 {
+        clients[i].get("/outlook?{queries[i]}")
+      } else {
+        try_issue(admin, "x", queries[0])
+      }
+    }))
+
+    expect replies[..3].map(reply => reply.text_at("downloads.0.id")) == [second, third, newest]
+    expect saved_outlook(admin, replies[3].text_at("id")) == replies[0].body
+    expect admin.get("/runs").body == runs.body
+    expect admin.get("/outlook?{one_year}").body == replies[2].body
+  })
+}
+
+test "an issue that races with deletions still leaves its run out, or is refused if that's gone"
+    with scenarios {
+  set_time_limit(120s)
+  with_server(() => {
+    admin = log_in("boss")
+    [doubtful, second, _] = upload_forecasts(admin, 3) else panic("there are three")
+    (deleted, issuer) = (each(doubtful, second), each(0, 1))
+    replies = simulate(only: [], () => tasks.map_index(2, i => {
+      if i != issuer { return admin.delete("/runs/{deleted}") }
+      try_issue(admin, "x", "{one_year}&leave_out={doubtful}")
+    }))
+
+    expect replies[1 - issuer].status() == 204
+    if deleted == doubtful {
+      expect admin.get("/runs/{doubtful}").status() == 404
+      if replies[issuer].status() == 400 {
+        expect replies[issuer].text_at("error") == "unknown_run" and issued_ids(admin).is_empty()
+        return
+      }
+    }
+
+    expect replies[issuer].status() == 201
+    x = replies[issuer].text_at("id")
+    (issued, excluded) = (admin.get("/issued/{x}"), "outlook.models.0.excluded")
+    at = column(issued, excluded, "id").find(doubtful) else panic("it isn't listed")
+    expect issued.text_at("{excluded}.{at}.reason") == "left_out"
+    expect not download_ids(admin, x).has(doubtful)
+    expect_files(admin, x)
+  })
+}
+
 // An outlook takes no simulated time, so this stands in for one that takes 70 seconds.
 fn hold_a_turn(_: http.SignedIn<Text>) {
   _ = slots.run_when_free("outlooks", () => 2, 1s, () => tasks.sleep(70s))

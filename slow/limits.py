@@ -91,6 +91,24 @@ def check_largest_outlook(client):
     assert client.call("POST", ISSUE + "x", status=409)["error"] == "too_large"
 
 
+def check_most_left_out(client):
+    """Each model does without its newest forecast, in an outlook that's then issued."""
+    usual = client.call("GET", OUTLOOK)
+    doubtful = [model["forecasts"][0]["id"] for model in usual["models"]]
+    query = "&min_years=1&from_year=2022&leave_out=" + "%2C".join(doubtful)
+    outlook = client.call("GET", OUTLOOK + query)
+    assert len(doubtful) == len(outlook["models"]) == 100
+    for id, before, after in zip(doubtful, usual["models"], outlook["models"]):
+        assert len(after["forecasts"]) == 100
+        assert after["forecasts"][0]["id"] == before["forecasts"][1]["id"]
+        assert [run["id"] for run in after["excluded"] if run["reason"] == "left_out"] == [id]
+    assert not set(doubtful) & {run["id"] for run in outlook["downloads"]}
+
+    path = "/issued/" + client.call("POST", ISSUE + "x" + query, status=201)["id"]
+    assert client.call("GET", path)["outlook"] == outlook
+    client.open("DELETE", path, status=204)
+
+
 def check_outlooks_at_once(client):
     """An outlook that can be had alone can also be had while three others are asked for."""
     alone = client.open("GET", OUTLOOK).read()
@@ -280,6 +298,7 @@ def main(program):
                 client.call("PUT", f"/models/{model}", '{"run_limit":100}', status=201)
             run_check(check_largest_file, client)
             run_check(check_largest_outlook, client)
+            run_check(check_most_left_out, client)
 
         # The same 100,000 runs on a small server, with more usual limits.
         with serve(program, DATA=f"{folder}/data", STET_MEMORY="512M") as client:

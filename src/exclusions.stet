@@ -104,6 +104,7 @@ pub fn exclusions_from(archive: Archive, part: Contribution, years: [Int]) -> Li
   }
 
   claim every exclusion in result { not uses_run(part.pairings, exclusion.run.id) }
+  claim result.all_distinct(exclusion => exclusion.run.id)
 
   used = run_ids(part.pairings)
   unused = archive.all_runs.filter(run => run.labels.model == part.model and not used.has(run.id))

@@ -87,6 +87,13 @@ pub fn respond(
     every run in model.excluded { state.uploads.row(run.id)?.is_withdrawn == false }
   }
 
+  // A run that the analyst doubts never reaches them, and no other is said to be left out.
+  claim every file in result.downloads { not leave_out.has(file.id) }
+  claim every model in result.models {
+    model.excluded.all_distinct(run => run.id)
+      and every run in model.excluded { (run.reason is :left_out) == leave_out.has(run.id) }
+  }
+
   archive = stored_archive(state, season, leave_out)
   outlook = assemble(archive, stored_limits(state), wanted.in_the_past(season, today))
   (years, parts) = (outlook.years, outlook.contributions)
@@ -204,6 +211,12 @@ fn describe_model(archive: Archive, part: Contribution, years: [Int]) -> ModelRe
   claim result.gives_true_reasons(archive, part, years)
   claim every shown in result.excluded {
     any run in archive.all_runs { run.id == shown.id }
+  }
+
+  claim result.excluded.all_distinct(run => run.id)
+  claim every run in result.excluded { (run.reason is :left_out) == archive.leave_out.has(run.id) }
+  claim every id: Text {
+    if result.selects(id) { not archive.leave_out.has(id) }
   }
 
   claim every id: Text { result.selects(id) == uses_run(part.pairings, id) }

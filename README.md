@@ -2,7 +2,7 @@
 
 An HTTP service that assembles a seasonal outlook's input files from staggered model runs.
 Contributors upload labeled files. An analyst names a season, and gets each model's newest usable
-forecasts, their hindcasts for one shared set of years, and a reason for every run that's left out.
+forecasts, their hindcasts for one shared set of years, and a reason for every run that's excluded.
 An outlook can be issued, which keeps it and its files on record.
 
 ## Running it
@@ -27,6 +27,24 @@ The two admin settings add the first member, and are only needed once. In anothe
 
 That selects the 2026 run with the hindcasts for 2024 and 2025, and excludes 2023 as
 `year_not_used`. To fetch a file, `GET` its `download` path. To upload a real one, use `-T FILE`.
+
+## Leaving a doubtful run out
+An analyst who doesn't trust a file can ask for the outlook without it. This leaves out the run for
+2024, so the years are 2023 and 2025:
+
+    doubtful=$(curl -s -H "$auth" $api/runs | grep -o '"id":"[^"]*"' | sed -n 2p | cut -d'"' -f4)
+    curl -H "$auth" "$api/outlook?first_month=2026-02&last_month=2026-04&min_years=2&leave_out=$doubtful"
+
+`leave_out` has up to 100 run ids, separated by commas, in any order. Repeats count toward the 100,
+and an empty value names no run. It changes no run and no other outlook. Each run that it names is
+excluded as `left_out`, and the rest is worked out as if they weren't stored:
+- A forecast's place goes to the next newest usable one.
+- A hindcast's place goes to the next nearest. If it was that year's only one, every model loses the
+  year, or else its forecast is excluded.
+
+A piece that isn't a run's id gets 400 `unknown_run`, and so does an empty one or a withdrawn run's
+id. More than 100 pieces get 400 `bad_request`. Both have `field` as `leave_out`. `POST /issued`
+takes it too, and the saved exclusions show what was left out.
 
 ## Issuing an outlook, and correcting a run
     season='first_month=2026-02&last_month=2026-04&min_years=2&from_year=2024'
@@ -67,7 +85,7 @@ Each role may also do what those before it may: `analyst`, `contributor`, `admin
 
 | Route | Who | What |
 |-|-|-|
-| `GET /outlook?first_month&last_month` | analyst | The season's files. It also takes `min_years` (10), `from_year` and `to_year` |
+| `GET /outlook?first_month&last_month` | analyst | The season's files. It also takes `min_years` (10), `from_year`, `to_year` and `leave_out` |
 | `POST /issued?name&first_month&last_month` | analyst | Issues the outlook for the query of `GET /outlook`, and gives a summary |
 | `GET /issued` | analyst | Every summary, the latest first |
 | `GET /issued/:id` | analyst | A summary, with its `outlook` and the ids of its `withdrawn` downloads |
@@ -104,6 +122,8 @@ Three more limits:
 - A removed member's download may run on for some seconds.
 
 ## How an outlook is chosen
+These steps pass over the runs in `leave_out`.
+
 1. A **forecast** is a run that covers every day of the season, so it starts by the first day.
 2. Its **hindcast** for an earlier year has the same model, version and starting month, starts as
    many months ahead of that year's season, and covers it. If there are several, the one that starts
@@ -127,6 +147,7 @@ The reply has `years`, `downloads` with each selected file once, and `models`. E
 
 | Reason | The run |
 |-|-|
+| `left_out` | Is named in `leave_out`. This comes before any other reason |
 | `does_not_cover_season` | Doesn't cover the whole season in a year for which it could be used |
 | `over_limit` | Is a forecast, but newer ones fill the model's limit |
 | `too_few_years` | Is a forecast, but none whose model has a limit above 0 has hindcasts for `min_years` years |
@@ -137,14 +158,15 @@ The reply has `years`, `downloads` with each selected file once, and `models`. E
 | `nearer_hindcast` | Is a hindcast, but step 2 preferred another |
 
 ## What's proved, and what's tested
-**Proved** of an outlook, from the stored rows to the reply's fields, for any runs and any season:
+**Proved** of an outlook, from the stored rows to the reply's fields, for any runs and any season.
+A run in `leave_out` doesn't count as a forecast or a hindcast here.
 - A forecast is only paired with hindcasts of its own model, version and starting month. Of several
   for one year, it gets the nearest, as in step 2.
 - Every selected run covers the whole season, in its own year.
 - Every forecast has one hindcast for each of the same past years. Those are all different, lie
   from `from_year` through `to_year`, and number at least `min_years`. Each one's season has ended.
 - No model contributes more forecasts than its limit, or the same one twice. A forecast that has
-  hindcasts for all the years is left out only if the limit is filled by ones that start later, or
+  hindcasts for all the years is passed over only if the limit is filled by ones that start later, or
   on the same day with a greater id.
 - An outlook is empty only if no model with a limit above 0 has a forecast with hindcasts for
   `min_years` of the wanted years whose season has ended.
@@ -152,7 +174,10 @@ The reply has `years`, `downloads` with each selected file once, and `models`. E
   the stored labels, size and SHA-256, and the run's own path.
 - Each of a model's runs that isn't withdrawn is either selected or excluded, and never both. A
   withdrawn run is neither.
-- Each reason is true, and `missing_years` has just the years that the forecast lacks.
+- Each reason is true, and `missing_years` has just the years that the forecast lacks. No model
+  lists an exclusion twice.
+- A run in `leave_out` is never in `downloads`. An exclusion's reason is `left_out` just when its
+  run is in `leave_out`. Reading those ids from the query is only tested.
 
 The proofs about an empty outlook and `too_few_years` suppose that no run starts before 1900, and
 the one about `does_not_cover_season` that no run's months begin before the month of its start. The
@@ -185,7 +210,7 @@ change. They say nothing of a request that panics or runs out of time or memory.
 **Only tested:**
 - Against a plain version of the rules, on generated runs that start from October to February:
   which years are chosen, including who gives way when the newest forecasts share too few, and that
-  no exclusion is listed twice.
+  they're the same whether a run is left out or was never stored.
 - On a simulated server: that valid requests are accepted, reading the query and refusing its
   unknown names, writing the JSON, today's date, an exclusion's message, that a later upload gets a
   greater id (also after a restart, or when the clock goes back), that a start in the future is
@@ -194,9 +219,10 @@ change. They say nothing of a request that panics or runs out of time or memory.
 - Of issuing: that what's read back is the reply of `GET /outlook`, the refusals, repeats,
   `withdrawn` and `issued_in`, a withdrawn run's bytes and its count toward space, and issuing,
   withdrawing and deleting through races, crashes, power failures and disk faults.
+- Of `leave_out`: its refusals, repeats and races, and that it changes no run and no other outlook.
 - On the built server: a kill (test/run.stet), and the largest file, the largest and slowest
-  outlooks, four at once in 512 MB, so many at once that some get 429, 1,000 issued outlooks in
-  512 MB and the refusal of one more, the largest ones, and issuing during steady deletions
-  (slow/limits.py, which is run by hand).
+  outlooks, 100 runs left out of 100,000, four outlooks at once in 512 MB, so many at once that some
+  get 429, 1,000 issued outlooks in 512 MB and the refusal of one more, the largest ones, and
+  issuing during steady deletions (slow/limits.py, which is run by hand).
 
 Nothing checks that a file's contents match its labels.

@@ -158,54 +158,56 @@ The reply has `years`, `downloads` with each selected file once, and `models`. E
 | `nearer_hindcast` | Is a hindcast, but step 2 preferred another |
 
 ## What's proved, and what's tested
-**Proved** of an outlook, from the stored rows to the reply's fields, for any runs and any season.
-A run in `leave_out` doesn't count as a forecast or a hindcast here.
+**Proved** of every outlook, for any stored runs and any season. A run that's withdrawn or in
+`leave_out` doesn't count as a forecast or a hindcast here.
 - A forecast is only paired with hindcasts of its own model, version and starting month. Of several
   for one year, it gets the nearest, as in step 2.
 - Every selected run covers the whole season, in its own year.
 - Every forecast has one hindcast for each of the same past years. Those are all different, lie
   from `from_year` through `to_year`, and number at least `min_years`. Each one's season has ended.
-- No model contributes more forecasts than its limit, or the same one twice. A forecast that has
-  hindcasts for all the years is passed over only if the limit is filled by ones that start later, or
-  on the same day with a greater id.
+- No model contributes more forecasts than its limit, or the same one twice.
+- A forecast that has hindcasts for all the outlook's years is passed over only if newer ones fill
+  the limit. Of two that start on one day, the one with the greater id is the newer.
 - An outlook is empty only if no model with a limit above 0 has a forecast with hindcasts for
   `min_years` of the wanted years whose season has ended.
 - The reply's pairs are the selected ones. `downloads` has exactly their files, once each, with
   the stored labels, size and SHA-256, and the run's own path.
 - Each of a model's runs that isn't withdrawn is either selected or excluded, and never both. A
   withdrawn run is neither.
-- Each reason is true, and `missing_years` has just the years that the forecast lacks. No model
-  lists an exclusion twice.
-- A run in `leave_out` is never in `downloads`. An exclusion's reason is `left_out` just when its
-  run is in `leave_out`. Reading those ids from the query is only tested.
+- Each reason is true, and `missing_years` has just those of the outlook's years that the forecast
+  lacks. No model lists an exclusion twice.
+- A run in `leave_out` is never in `downloads`. It's excluded as `left_out`, and no other run is.
 
-The proofs about an empty outlook and `too_few_years` suppose that no run starts before 1900, and
-the one about `does_not_cover_season` that no run's months begin before the month of its start. The
-next list covers both.
+Which years are chosen is only tested, and that decides which models get in. Reading the query,
+including `leave_out`, is only tested too. The proofs about an empty outlook and the reasons rely on
+the next list's rule for a new run's dates.
 
 **Proved** of every route that changes the stored data, and also checked on each change:
 - Only an admin changes a model. A run is added by a contributor or an admin in their own name, is
   deleted or withdrawn only by its contributor or an admin, and is never otherwise edited or
   restored.
-- A new run has a file that isn't empty, starts in 1900 or later, and has its months in order.
-- A new run's model is registered, and a model that has runs isn't deleted.
+- A new run has a file that isn't empty, and starts in 1900 or later. Its months are in order, and
+  begin no earlier than the month of its start.
+- A new run's model is registered.
 - An outlook is issued in a member's own name, and is saved and deleted together with its summary.
   Neither is ever edited, and only an admin deletes them.
 - When an outlook is issued, each run that it uses is stored, and none is withdrawn.
-- A run that isn't withdrawn is removed only if the store's index finds no issued outlook that uses
-  it, and is withdrawn only if it finds one. That the index finds the right ones is only tested.
+- A model isn't deleted if any of its runs are found.
+- A run is withdrawn only if an issued outlook is found to use it. One that isn't withdrawn is
+  removed only if none is found.
 - No change goes past 100 models, 100,000 runs or 1,000 issued outlooks.
 
-It's also proved that the list of runs that's made for an issued outlook is just its `downloads`, in
-order. That this list is the one that's saved is only tested.
+Finding a model's runs, and the issued outlooks that use a run, is only tested. Each issued outlook
+is saved with a list of the runs that it uses. It's proved that the list is made from exactly its
+`downloads`, but only tested that this is the list that's saved.
 
-The proofs take the store library's word for what its tables do, and the role that sign-in gives a
-change. They say nothing of a request that panics or runs out of time or memory.
+The proofs trust the library that stores the data, and that sign-in gives each caller the right
+role. They say nothing of a request that panics or runs out of time or memory.
 
 **Only checked on each change:**
 - No two runs that aren't withdrawn share a model, a version and a start date, and no two issued
   outlooks share a name.
-- A withdrawn run goes with the last issued outlook that uses it, and no sooner.
+- A withdrawn run goes with the last issued outlook that's found to use it, and no sooner.
 
 **Only tested:**
 - Against a plain version of the rules, on generated runs that start from October to February:
@@ -214,8 +216,8 @@ change. They say nothing of a request that panics or runs out of time or memory.
 - On a simulated server: that valid requests are accepted, reading the query and refusing its
   unknown names, writing the JSON, today's date, an exclusion's message, that a later upload gets a
   greater id (also after a restart, or when the clock goes back), that a start in the future is
-  refused, sign-in and who may read, a download's bytes, requests that race, the 429 after a
-  minute's wait, and uploads through crashes, power failures and disk faults.
+  refused, sign-in, who may read and who may manage members, a download's bytes, requests that race,
+  the 429 after a minute's wait, and uploads through crashes, power failures and disk faults.
 - Of issuing: that what's read back is the reply of `GET /outlook`, the refusals, repeats,
   `withdrawn` and `issued_in`, a withdrawn run's bytes and its count toward space, and issuing,
   withdrawing and deleting through races, crashes, power failures and disk faults.

@@ -1289,6 +1289,34 @@ test "an issue that races with deletions still leaves its run out, or is refused
   })
 }
 
+fn expect_unexpected_body(reply: Reply) {
+  expect reply.status() == 400 and reply.text_at("error") == "unexpected_body"
+  expect reply.text_at("message").contains("go in the query")
+}
+
+test "settings in a body are refused, and nothing is issued" with scenarios {
+  with_server(() => {
+    team = team_with_runs()
+    doubtful = add_newer_forecast(team).newer_a
+    ann = team.analyst.with_header("idempotency-key", "one key")
+    path = "/issued?name=FMA&{fma_2026}"
+    expect_unexpected_body(ann.post(path, "leave_out={doubtful}", :form))
+    for body in [`{"min_years":30}`, "\{}"] { expect_unexpected_body(ann.post(path, body)) }
+    expect_unexpected_body(ann.post("/issued", "name=FMA&{fma_2026}", :form))
+    expect anonymous().post(path, "\{}").status() == 401
+    expect issued_ids(ann).is_empty()
+    for read_path in ["/outlook?{fma_2026}", "/issued", "/runs"] {
+      expect_unexpected_body(ann.call("GET", read_path, "\{}"))
+      expect anonymous().call("GET", read_path, "\{}").status() == 401
+    }
+
+    // This one has `content-length: 0`. The refusals didn't use up its idempotency key.
+    downloads = download_ids(ann, issue(ann, "FMA", "{fma_2026}&leave_out={doubtful}"))
+    expect downloads.size == 24 and not downloads.has(doubtful)
+    expect_unexpected_body(ann.post("{path}&leave_out={doubtful}", "\{}"))
+  })
+}
+
 // An outlook takes no simulated time, so this stands in for one that takes 70 seconds.
 fn hold_a_turn(_: http.SignedIn<Text>) {
   _ = slots.run_when_free("outlooks", () => 2, 1s, () => tasks.sleep(70s))

@@ -1317,6 +1317,48 @@ test "settings in a body are refused, and nothing is issued" with scenarios {
   })
 }
 
+// These read their body, or else have no settings that one could be mistaken for.
+const routes_allowing_body: [Str] = [
+  "POST /login",
+  "POST /logout",
+  "PUT /me/password",
+  "GET /members",
+  "POST /members",
+  "DELETE /members/:id",
+  "GET /models",
+  "PUT /models/:name",
+  "DELETE /models/:name",
+  "POST /runs",
+  "GET /runs/:id",
+  "DELETE /runs/:id",
+  "GET /runs/:id/file",
+  "GET /issued/:id",
+  "DELETE /issued/:id",
+  "GET /healthz",
+]
+
+type NonEmptyBody = List<u8> where not it.is_empty()
+
+// Sends the body as one chunk, with no content-length.
+fn call_chunked(client: TestClient, method: Str, path: Str, body: [u8]) -> Reply {
+  headers = client.headers.map(((name, value)) => "{name}: {value}\r\n").join("")
+  head = "{method} {path} HTTP/1.1\r\nhost: 127.0.0.1\r\n{headers}transfer-encoding: chunked\r\n"
+  request = concat([head, "\r\n{body.size.hex(1)}\r\n", body, "\r\n0\r\n\r\n"])
+  scenarios.write_bytes("{method} {path}", request, 2s)
+}
+
+// This finds each route by itself, so one that's added later has to refuse a body or be listed.
+test "every other route refuses any body, however it's sent" (body: NonEmptyBody) with scenarios {
+  with_server(() => {
+    admin = log_in("boss")
+    for (method, path) in scenarios.served_routes() {
+      if routes_allowing_body.has("{method} {path}") { continue }
+      expect_unexpected_body(admin.call_with_bytes(method, path, body))
+      expect call_chunked(admin, method, path, body).contains(`"error":"unexpected_body"`)
+    }
+  })
+}
+
 // An outlook takes no simulated time, so this stands in for one that takes 70 seconds.
 fn hold_a_turn(_: http.SignedIn<Text>) {
   _ = slots.run_when_free("outlooks", () => 2, 1s, () => tasks.sleep(70s))

@@ -21,7 +21,7 @@
 7. Only the team sees anything, only contributors and admins upload, and only admins set limits or
    delete an issued outlook.
 8. On `GET /outlook`, `GET /runs`, `POST /runs`, `GET /issued` and `POST /issued`, every query
-   parameter is either understood or refused.
+   parameter is either understood or refused, and so is a body.
 9. Until an admin deletes it, an issued outlook's `outlook` never changes, and each of its downloads
    gives the bytes that were uploaded, whatever else happens, including races and crashes.
 10. A withdrawn run is never in a new outlook, and is kept only while an issued outlook uses it.
@@ -33,6 +33,8 @@
   `unknown_name` and the name in `field`. Names are compared exactly, including case, after
   percent-decoding. An empty piece, as after a trailing `&`, isn't a name, but `=3` is refused. 401
   and 403 come first, and a refused upload stores nothing.
+- `unexpected_body` comes before any refusal of the query, and before a repeat's first reply. Only
+  401, and 413 for a body over 64 KiB, come sooner. A chunked body counts even if it's empty.
 - A model's limit counts forecasts only, and each brings its hindcasts along. So a limit of 1 with
   30 years gives 31 files.
 - `min_years` is 10 unless the analyst gives another number.

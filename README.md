@@ -103,7 +103,9 @@ Each role may also do what those before it may: `analyst`, `contributor`, `admin
 | `GET /healthz` | anyone | Whether the server is ready |
 
 `GET /outlook`, and `GET` and `POST` on `/runs` and `/issued`, refuse a parameter that they don't
-take, such as `min_year`, with 400 `unknown_name` and the name in `field`.
+take, such as `min_year`, with 400 `unknown_name` and the name in `field`. Their settings go in the
+query. Apart from the upload, they refuse any body, even `{}`, with 400 `unexpected_body`.
+`content-length: 0` isn't a body.
 
 It holds up to 100 models, with limits of up to 100 forecasts, and 100,000 runs. A file may have
 16 GiB, and one member's files 1 TiB. At those limits an outlook takes about 1 to 20 seconds and a

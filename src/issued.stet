@@ -11,7 +11,7 @@ import ./labels { Name }
 import ./leave_out { are_all_runs, unknown_run }
 import ./outlook_route { in_turn, outlook_limits, OutlookQuery }
 import ./packing { decompress }
-import ./query { read_query, refuse_query }
+import ./query { read_query, refuse_settings }
 import ./reply { respond }
 import ./roles { check_role }
 import ./season { Season }
@@ -124,7 +124,7 @@ data IssuedResponse is Json { issued: List<Summary> }
 
 // Ids are in the order of issue.
 fn list(_: SignedIn<Text>, request: Request) -> IssuedResponse {
-  refuse_query(request)
+  refuse_settings(request)
   rows = database.state().issued.all().reversed().to_list()
   IssuedResponse { issued: rows.map(((id, issued)) => summarize(id, issued)) }
 }

@@ -1,5 +1,5 @@
-// Reads a query string strictly. The library ignores a name that it doesn't know, so a misspelled
-// parameter would get its default with no warning.
+// Reads a query string strictly. The library ignores a name that it doesn't know, and a body that
+// nothing reads, so a misspelled or misplaced parameter would get its default with no warning.
 import error
 import format
 import url
@@ -7,15 +7,35 @@ import server/http { Later, Request }
 
 const field_names<T: http.Query>: [Str] = format.names_of<T, http.InQuery>()
 
-// Fails with 400 if the query has a name that isn't one of T's fields. The names are checked first,
-// so that a misspelled one is reported as it was typed, even if it leaves a required one missing.
+// Fails with 400 if there's a body, or the query has a name that isn't one of T's fields. Those are
+// checked first, so that the mistake itself is reported, and not a required field that it left out.
 pub fn read_query<T: http.Query + Owned + http.Input>(request: Request, unread: Later<T>) -> T {
+  refuse_body(request)
+  read_upload_query(request, unread)
+}
+
+// Like `read_query`, for a route whose body is a file.
+pub fn read_upload_query<T: http.Query + Owned + http.Input>(
+  request: Request,
+  unread: Later<T>,
+) -> T {
   check_names(request, field_names<T>)
   unread.read()
 }
 
-// Fails with 400 if the query has any name at all.
-pub fn refuse_query(request: Request) { check_names(request, []) }
+// Fails with 400 if there's a body, or the query has any name at all.
+pub fn refuse_settings(request: Request) {
+  refuse_body(request)
+  check_names(request, [])
+}
+
+fn refuse_body(request: Request) {
+  error.check(
+    not request.has_body(),
+    "This route takes no body. Settings go in the query.",
+    code: "unexpected_body",
+  )
+}
 
 fn check_names(request: Request, known: [Str]) {
   if first_unknown_name(request.target(), known) is some(name) {

@@ -9,7 +9,7 @@ import server/rules
 import server/verbs { Verbs }
 import ./deletions
 import ./labels { Labels, Name }
-import ./query { read_query }
+import ./query { read_query, read_upload_query }
 import ./roles { check_role, Contributor, Role }
 import ./state { database, identity, max_runs, State, Upload }
 
@@ -94,7 +94,7 @@ fn receive(
   request: Request,
   query: Later<Labels>,
 ) {
-  labels = read_query(request, query)
+  labels = read_upload_query(request, query)
   attachments.receive(
     request,
     rules.caller(contributor.caller),

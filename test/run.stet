@@ -63,7 +63,8 @@ fn main() {
   id = outlook.downloads[0].id
   check_file(api, id, forecast)
 
-  summary = api.post_json<Summary>("/issued?name=x&first_month=2025-02&last_month=2025-04", `{}`)
+  reply = api.post("/issued?name=x&first_month=2025-02&last_month=2025-04", :empty)
+  summary = reply.parse_json<Summary>()
   _ = api.request("/runs/{id}", web.Request { method: "DELETE" })
   upload(api, 2025, "corrected")
   _ = exec.stop(server, :kill, 0s)

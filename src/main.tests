@@ -1359,6 +1359,43 @@ test "every other route refuses any body, however it's sent" (body: NonEmptyBody
   })
 }
 
+fn expect_bad_field(reply: Reply, field: Str) {
+  expect reply.status() == 400
+  expect reply.text_at("error") == "bad_request" and reply.text_at("field") == field
+}
+
+fn expect_runs_of_a(page: Reply, first_year: Int, count: Size) {
+  expect column(page, "runs", "model") == List<Text>.filled(count, "A")
+  expect column(page, "runs", "start") == List.filled_by(count, i => "{first_year + i}-01-01")
+}
+
+test "from has to be a next of the same list, which outlasts its runs and a restart"
+    with scenarios {
+  with_server(() => {
+    team = team_with_runs()
+    (ann, doubtful) = (team.analyst, add_newer_forecast(team).newer_a)
+    _ = issue(ann, "FMA", "{fma_2026}&leave_out={doubtful}")
+    first = ann.get("/runs?limit=5")
+    expect_runs_of_a(first, 2015, 5)
+    expect ann.get("/runs?limit=5&from=").body == first.body
+
+    next = first.text_at("next")
+    for from in ["2020", "null", doubtful, next[..next.size - 1], "{next}x"] {
+      expect_bad_field(ann.get("/runs?limit=5&from={from}"), "from")
+    }
+
+    expect_bad_field(ann.get("/runs?model=B&from={next}"), "from")
+
+    for id in column(first, "runs", "id") {
+      expect team.contributor.delete("/runs/{id}").status() == 204
+    }
+
+    kill()
+    start([])
+    expect_runs_of_a(ann.get("/runs?limit=3&from={next}"), 2020, 3)
+  })
+}
+
 // An outlook takes no simulated time, so this stands in for one that takes 70 seconds.
 fn hold_a_turn(_: http.SignedIn<Text>) {
   _ = slots.run_when_free("outlooks", () => 2, 1s, () => tasks.sleep(70s))

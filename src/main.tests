@@ -3,6 +3,7 @@ import codec
 import error
 import json
 import sha256
+import sim
 import tasks
 import server/access_test { Customer }
 import server/request_search
@@ -1393,6 +1394,78 @@ test "from has to be a next of the same list, which outlasts its runs and a rest
     kill()
     start([])
     expect_runs_of_a(ann.get("/runs?limit=3&from={next}"), 2020, 3)
+  })
+}
+
+// A model's name is the start of another's, so that one list could be taken for the other.
+table RunList | query: Str {
+  everyone    | ""
+  of_a        | "model=A&"
+  of_ab       | "model=AB&"
+}
+
+// Returns the admin, who has uploaded three runs each of A and AB.
+fn admin_with_short_lists() -> TestClient {
+  admin = log_in("boss")
+  for model in ["A", "AB"] {
+    expect set_limit(admin, model, 1).status() == 201
+    upload_yearly(admin, "{model} 1", "01-01", [2001, 2002, 2003])
+  }
+
+  admin
+}
+
+// Returns every `next` that the list has.
+fn nexts_of(client: TestClient, list: RunList) -> List<Text> {
+  count = client.get("/runs?{list.query}").int_at("runs.size")
+  List.filled_by(count - 1, i => client.get("/runs?{list.query}limit={i + 1}").text_at("next"))
+}
+
+test "a from is accepted just if it's empty or the list gave it" (drawn: Text) with scenarios {
+  set_time_limit(120s)
+  with_server(() => {
+    admin = admin_with_short_lists()
+    var candidates = RunList.all.flat_map(list => nexts_of(admin, list)) + [drawn]
+    real = copy candidates[Sim.below(candidates.size - 1)]
+    for _ in 0..8 {
+      at = Sim.below(real.size)
+      (before, after) = (real[..at], real[at + 1..])
+      candidates.append(["{before}", "{before}{drawn}{after}", "{before}{drawn}{real[at..]}"])
+    }
+
+    candidates.append(["{real}{drawn}", real.upper_ascii(), "{real}=", " {real}"])
+    for list in RunList.all {
+      nexts = nexts_of(admin, list)
+      for from in candidates {
+        reply = admin.get("/runs?{list.query}from={from.percent_encode()}")
+        if from.is_empty() or nexts.has(from) {
+          expect reply.status() == 200
+        } else {
+          expect_bad_field(reply, "from")
+        }
+      }
+    }
+  })
+}
+
+test "a next gives just the later runs, whichever are deleted" (
+  list: RunList,
+  is_deleted: [Bool; 6],
+) with scenarios {
+  set_time_limit(120s)
+  with_server(() => {
+    admin = admin_with_short_lists()
+    ids = column(admin.get("/runs?{list.query}"), "runs", "id")
+    nexts = nexts_of(admin, list)
+    deleted = ids.filter(id => is_deleted[ids.find(id) else panic("it's one of them")])
+    for id in deleted { expect admin.delete("/runs/{id}").status() == 204 }
+    power_loss()
+    start([])
+    for i, next in nexts {
+      page = admin.get("/runs?{list.query}from={next}")
+      expect column(page, "runs", "id") == ids[i + 1..].filter(id => not deleted.has(id))
+      expect page.json_at("next") == "null"
+    }
   })
 }
 

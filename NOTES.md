@@ -35,6 +35,8 @@
   and 403 come first, and a refused upload stores nothing.
 - `unexpected_body` comes before any refusal of the query, and before a repeat's first reply. Only
   401, and 413 for a body over 64 KiB, come sooner. A chunked body counts even if it's empty.
+- A `from` is recognized by a checksum, which isn't secret and doesn't depend on the stored data. So
+  a `next` from another copy of the service is taken as the same place in this one's list.
 - A model's limit counts forecasts only, and each brings its hindcasts along. So a limit of 1 with
   30 years gives 31 files.
 - `min_years` is 10 unless the analyst gives another number.

@@ -1469,6 +1469,17 @@ test "a next gives just the later runs, whichever are deleted" (
   })
 }
 
+// If the store's cursors ever change, as with a new index, an old one would pass its checksum and
+// give the first page. Change the checksum in that release, so that old ones are refused.
+test "a next that's in use doesn't start its list over" with scenarios {
+  with_server(() => {
+    admin = admin_with_short_lists()
+    after_a_of_2001 =
+      "2RpWDzEAogfRoQGhD4AwNjY0NzgyYWE4MjI3ODg4MTY5YmYwZGQ5N2ZhZWRiMQ.1c1182be776dec99"
+    expect_runs_of_a(admin.get("/runs?model=A&from={after_a_of_2001}"), 2002, 2)
+  })
+}
+
 // An outlook takes no simulated time, so this stands in for one that takes 70 seconds.
 fn hold_a_turn(_: http.SignedIn<Text>) {
   _ = slots.run_when_free("outlooks", () => 2, 1s, () => tasks.sleep(70s))

@@ -9,6 +9,7 @@ import server/rules
 import server/verbs { Verbs }
 import ./deletions
 import ./labels { Labels, Name }
+import ./paging { cursor_in, next_for }
 import ./query { read_query, read_upload_query }
 import ./roles { check_role, Contributor, Role }
 import ./state { database, identity, max_runs, State, Upload }
@@ -143,11 +144,12 @@ RunsResponse is Json { writes_null = true }
 // Lists runs by model, version and start date.
 fn list(_: SignedIn<Text>, request: Request, query: Later<Wanted>) -> RunsResponse {
   wanted = read_query(request, query)
+  start = cursor_in(wanted.model, wanted.from)
   database.read(request, state => {
     var rows = state.uploads.all_by(it => it.identity)
     if wanted.model is some(model) { rows = rows.under(model) }
-    page = rows.page(wanted.from, wanted.limit, (id, upload) => describe(id, upload))
-    RunsResponse { runs: page.items, next: page.next }
+    page = rows.page(start, wanted.limit, (id, upload) => describe(id, upload))
+    RunsResponse { runs: page.items, next: page.next.map(cursor => next_for(wanted.model, cursor)) }
   })
 }
 

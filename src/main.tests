@@ -1480,6 +1480,19 @@ test "a next that's in use doesn't start its list over" with scenarios {
   })
 }
 
+test "a list of runs refuses an empty model" with scenarios {
+  with_server(() => {
+    ann = team_with_runs().analyst
+    for query in ["model=", "model", "limit=5&model=&from=", "model=B&model="] {
+      expect_bad_field(ann.get("/runs?{query}"), "model")
+    }
+
+    expect anonymous().get("/runs?model=").status() == 401
+    expect ann.get("/runs?model=B").int_at("runs.size") == 12
+    expect ann.get("/runs?model=C").body == `{"runs":[],"next":null}`
+  })
+}
+
 // An outlook takes no simulated time, so this stands in for one that takes 70 seconds.
 fn hold_a_turn(_: http.SignedIn<Text>) {
   _ = slots.run_when_free("outlooks", () => 2, 1s, () => tasks.sleep(70s))

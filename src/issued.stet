@@ -47,7 +47,7 @@ fn summarize(id: Str, issued: Issued) -> Summary {
   Summary { id, name, issued_by, issued_at, first_month, last_month, min_years, from_year, to_year }
 }
 
-data IssueQuery is http.Query { name: Name, outlook: Flat<OutlookQuery> }
+pub data IssueQuery is http.Query { name: Name, outlook: Flat<OutlookQuery> }
 
 // An outlook can take many seconds, and every other write waits for a change. So it's worked out
 // first, and then saved. If one of its runs is deleted in between, it's worked out once more, while

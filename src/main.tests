@@ -13,6 +13,8 @@ import server/scenarios {
 }
 import server/verbs { Verbs }
 import ./deletions
+import ./labels { Labels }
+import ./query { field_names }
 
 const admin_settings: [Str] = ["ADMIN_NAME=boss", "ADMIN_PASSWORD=boss password"]
 
@@ -1490,6 +1492,28 @@ test "a list of runs refuses an empty model" with scenarios {
     expect anonymous().get("/runs?model=").status() == 401
     expect ann.get("/runs?model=B").int_at("runs.size") == 12
     expect ann.get("/runs?model=C").body == `{"runs":[],"next":null}`
+  })
+}
+
+// The names come from each route's record, so this covers any that's added later.
+test "no parameter may be empty, except from and leave_out" with scenarios {
+  with_server(() => {
+    admin = log_in("boss")
+    labels = "model=A&version=1&start=2026-01-01&first_month=2026-01&last_month=2026-07"
+    for (method, path, query, names) in [
+      ("GET", "/outlook", fma_2026, field_names<outlook_route.OutlookQuery>),
+      ("POST", "/issued", "name=x&{fma_2026}", field_names<issued.IssueQuery>),
+      ("POST", "/runs", labels, field_names<Labels>),
+      ("GET", "/runs", "", field_names<runs.Wanted>),
+    ] {
+      for name in names {
+        if name is "from" | "leave_out" { continue }
+        others = query.split('&').filter(piece => not piece.starts_with("{name}=")).join("&")
+        for empty in ["{name}", "{name}="] {
+          expect_bad_field(admin.call_with_bytes(method, "{path}?{others}&{empty}", ""), name)
+        }
+      }
+    }
   })
 }
 

@@ -5,7 +5,7 @@ import format
 import url
 import server/http { Later, Request }
 
-const field_names<T: http.Query>: [Str] = format.names_of<T, http.InQuery>()
+pub const field_names<T: http.Query>: [Str] = format.names_of<T, http.InQuery>()
 
 // Fails with 400 if there's a body, or the query has a name that isn't one of T's fields. Those are
 // checked first, so that the mistake itself is reported, and not a required field that it left out.

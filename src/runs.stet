@@ -136,7 +136,7 @@ fn download(_: SignedIn<Text>, edit out: http.Stream, request: Request, id: Str)
 }
 
 type PageSize = Int where 1 <= it <= 1_000
-data Wanted is http.Query { model: Name?, from: Text = "", limit: PageSize = 100 }
+pub data Wanted is http.Query { model: Name?, from: Text = "", limit: PageSize = 100 }
 
 data RunsResponse { runs: List<RunResponse>, next: Text? }
 RunsResponse is Json { writes_null = true }

@@ -110,7 +110,7 @@ query. Apart from the upload, they refuse any body, even `{}`, with 400 `unexpec
 On `GET /runs`, `next` is null on the last page. A `from` has to be empty, for the first page, or a
 `next` of that list with the same `model` or lack of one. Anything else gets 400 `bad_request`, with
 `field` as `from`. A `next` keeps working with another `limit`, after a restart, and after runs are
-deleted.
+deleted. A `model` with no value gets 400 `bad_request` too, with `field` as `model`.
 
 It holds up to 100 models, with limits of up to 100 forecasts, and 100,000 runs. A file may have
 16 GiB, and one member's files 1 TiB. At those limits an outlook takes about 1 to 20 seconds and a

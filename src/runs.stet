@@ -136,7 +136,10 @@ fn download(_: SignedIn<Text>, edit out: http.Stream, request: Request, id: Str)
 }
 
 type PageSize = Int where 1 <= it <= 1_000
-pub data Wanted is http.Query { model: Name?, from: Text = "", limit: PageSize = 100 }
+pub data Wanted { model: Name?, from: Text = "", limit: PageSize = 100 }
+
+// An empty `model` is refused. Taken as left out, it would list everyone's runs.
+pub Wanted is http.Query { null_is_none = false }
 
 data RunsResponse { runs: List<RunResponse>, next: Text? }
 RunsResponse is Json { writes_null = true }

@@ -1517,6 +1517,32 @@ test "no parameter may be empty, except from and leave_out" with scenarios {
   })
 }
 
+test "a removed member's name is kept, and is free for a new member" with scenarios {
+  with_server(() => {
+    Team { admin, analyst, .. } = team_with_runs()
+    expect analyst.get("/members").json_at("removed") == "[]"
+    old_id = add_member(admin, "cid", :contributor).text_at("id")
+    cid = log_in("cid")
+    run = upload(cid, "B 2 2001-01-01 2001-01 2001-07", "rain").text_at("id")
+    second = issue(cid, "second", "{fma_2026}&min_years=5")
+    expect admin.delete("/members/{old_id}").status() == 204
+    new_id = add_member(admin, "cid", :contributor).text_at("id")
+
+    for _ in 0..2 {
+      listed = analyst.get("/members")
+      expect listed.json_at("removed") == "[\{\"id\":\"{old_id}\",\"name\":\"cid\"}]"
+      expect column(listed, "members", "name") == ["boss", "ann", "bo", "cid"]
+      expect listed.text_at("members.3.id") == new_id and new_id != old_id
+      expect analyst.get("/runs/{run}").text_at("contributor") == old_id
+      expect analyst.get("/issued/{second}").text_at("issued_by") == old_id
+      expect cid.get("/members").status() == 401
+      kill()
+      wait(72h)  // By then the store has erased what it kept of the member.
+      start([])
+    }
+  })
+}
+
 // An outlook takes no simulated time, so this stands in for one that takes 70 seconds.
 fn hold_a_turn(_: http.SignedIn<Text>) {
   _ = slots.run_when_free("outlooks", () => 2, 1s, () => tasks.sleep(70s))

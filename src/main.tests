@@ -1543,6 +1543,94 @@ test "a removed member's name is kept, and is free for a new member" with scenar
   })
 }
 
+// Returns "id name" for each member in a reply of GET /members, whether or not they're removed.
+fn everyone_in(listed: Reply) -> List<Text> {
+  ["members", "removed"]
+    .flat_map(list => {
+      (ids, names) = (column(listed, list, "id"), column(listed, list, "name"))
+      List.filled_by(ids.size, i => "{ids[i]} {names[i]}")
+    })
+    .sorted()
+}
+
+type Person = cid | dee
+type MemberStep = contribute(Person) | remove(Person) | crash
+type MemberSteps = List<MemberStep> where it.size <= 8
+
+test "whoever comes and goes, each run and issued outlook has its member's name" (
+  steps: MemberSteps,
+) with scenarios {
+  set_time_limit(120s)
+  with_server(() => {
+    admin = log_in("boss")
+    _ = upload_forecasts(admin, 1)
+    var everyone: List<Text> = ["{admin.get("/members").text_at("members.0.id")} boss"]
+    var ids = Map<Text, Text>()  // of the present members, by name
+    for i, step in steps {
+      match step {
+        :contribute(person) => {
+          if not ids.has(person.name) {
+            id = add_member(admin, person.name, :contributor).text_at("id")
+            everyone.push("{id} {person.name}")
+            ids[person.name] = id
+          }
+
+          client = log_in(person.name)
+          run = upload(client, "A v{i} 2001-01-01 2001-01 2001-07", "rain")
+          summary = try_issue(client, "x{i}", one_year)
+          for id in [run.text_at("contributor"), summary.text_at("issued_by")] {
+            expect everyone.has("{id} {person.name}")
+          }
+        }
+        :remove(person) => if ids.swap_remove(person.name) is some(id) {
+          expect admin.delete("/members/{id}").status() == 204
+        }
+        :crash => {
+          power_loss()
+          start([])
+        }
+      }
+
+      listed = admin.get("/members")
+      expect everyone_in(listed) == everyone.sorted()
+      expect column(listed, "members", "id")[1..].sorted() == ids.values().sorted()
+    }
+  })
+}
+
+test "a member who's removed twice at once, as they upload and others look, is always named once"
+    with scenarios {
+  set_time_limit(120s)
+  with_server(() => {
+    admin = admin_with_model()
+    id = add_member(admin, "cid", :contributor).text_at("id")
+    (cid, everyone) = (log_in("cid"), everyone_in(admin.get("/members")))
+    replies = simulate(only: [], () => tasks.map_index(4, i => match i {
+      0 | 1 => admin.delete("/members/{id}")
+      2 => upload(cid, january_run, "rain")
+      else => admin.get("/members")
+    }))
+
+    expect replies[..2].map(reply => reply.status()).sorted() == [204, 404]
+    expect replies[2].status() == if admin.get("/runs").contains(id) { 201 } else { 401 }
+    for listed in [replies[3], admin.get("/members")] { expect everyone_in(listed) == everyone }
+  })
+}
+
+// This runs many times, each with a different crash, power loss or disk fault inside `simulate`.
+test "whatever fails, a member who's being removed keeps their name" with scenarios {
+  set_time_limit(120s)
+  with_server(() => {
+    admin = log_in("boss")
+    id = add_member(admin, "cid", :contributor).text_at("id")
+    everyone = everyone_in(admin.get("/members"))
+    removal = simulate(() => admin.delete("/members/{id}"))
+    listed = admin.get("/members")
+    expect everyone_in(listed) == everyone
+    if removal.end is :status(204) { expect column(listed, "removed", "id") == [id] }
+  })
+}
+
 // An outlook takes no simulated time, so this stands in for one that takes 70 seconds.
 fn hold_a_turn(_: http.SignedIn<Text>) {
   _ = slots.run_when_free("outlooks", () => 2, 1s, () => tasks.sleep(70s))

@@ -27,6 +27,8 @@
 10. A withdrawn run is never in a new outlook, and is kept only while an issued outlook uses it.
 11. A run that's left out is never among that outlook's downloads.
 12. Leaving a run out affects that outlook alone. It changes no run, and nobody else's outlook.
+13. `GET /members` names the member behind every run and issued outlook, unless they were removed by
+    a release that didn't keep names.
 
 ## Other rules
 - Those five routes answer a name that they don't take, with or without a value, with 400
@@ -86,3 +88,5 @@
 - A removed member's runs and issued outlooks stay. An admin may remove anyone but themselves. To
   change a role or replace a forgotten password, remove the member and add them again, after which
   only an admin can delete their earlier runs.
+- A removed member's name is kept for good, even if nothing of theirs is stored. Several removed
+  members may have one name, and no id is in both `members` and `removed`.

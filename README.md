@@ -94,10 +94,11 @@ Each role may also do what those before it may: `analyst`, `contributor`, `admin
 | `GET /runs` | analyst | A page of runs. It takes `model`, `limit` (100), and the last page's `next` as `from` |
 | `GET /runs/:id`, `GET /runs/:id/file` | analyst | A run's labels, size, SHA-256, `withdrawn` and `issued_in`, or its file |
 | `DELETE /runs/:id` | its contributor, or an admin | Deletes a run, or withdraws one that's in use |
-| `GET /models`, `GET /members` | analyst | Lists them |
+| `GET /models` | analyst | Lists them |
+| `GET /members` | analyst | The `members`, and the `id` and `name` of each who was `removed`. Look up a `contributor` or an `issued_by` here |
 | `PUT /models/:name` | admin | Registers or changes a model: `{"run_limit"}` |
 | `DELETE /models/:name` | admin | Deletes a model that has no runs |
-| `POST /members`, `DELETE /members/:id` | admin | Adds a member, `{"name", "password", "role"}`, or removes one |
+| `POST /members`, `DELETE /members/:id` | admin | Adds a member, `{"name", "password", "role"}`, or removes one, which frees their name |
 | `POST /login` | anyone | `{"name", "password"}` gets a bearer `token` |
 | `POST /logout`, `PUT /me/password` | analyst | The second takes `{"old_password", "new_password"}` |
 | `GET /healthz` | anyone | Whether the server is ready |
@@ -118,8 +119,8 @@ few hundred MB of memory. Two are worked out at a time, and one that has waited 
 turn gets 429 `busy`.
 
 Issued outlooks are kept on disk, so 1,000 of 1 MB fit a server with 512 MB of memory. The store
-also holds up to 350 MB of the disk in reserve. Data from before there were issued outlooks opens as
-it is, but going back to that release takes a backup.
+also holds up to 350 MB of the disk in reserve. Data from an earlier release opens as it is, but
+going back to that release can take a backup. Members whom it removed aren't in `removed`.
 
 Three more limits:
 - Repeating an upload with its `idempotency-key` after the run was deleted replays the old reply

@@ -5,8 +5,8 @@ import server/account
 import server/http { Anyone, NoLimit, Request, Response, SignedIn, Staff }
 import server/members { Member }
 import server/verbs { Verbs }
-import ./roles { Role }
-import ./state { database }
+import ./roles { check_role, Role }
+import ./state { database, RemovedMember }
 
 pub fn add_routes(edit router: http.Router<Text>) {
   router.write("POST /logout", log_out)
@@ -54,11 +54,21 @@ fn change_password(caller: SignedIn<Text>, request: Request, change: PasswordCha
   )
 }
 
-data MembersResponse is Json { members: List<MemberResponse> }
+data RemovedResponse is Json { id: Text, name: Text }
+data MembersResponse is Json { members: List<MemberResponse>, removed: List<RemovedResponse> }
 
-// Any member may read this, to find out who uploaded a run.
+// Any member may read this, to find out who uploaded a run or issued an outlook.
 fn list(_: SignedIn<Text>) -> MembersResponse {
-  MembersResponse { members: database.members().list().items.map(describe) }
+  // Another core may remove someone between these two reads. In this order, they're found by both
+  // and not by neither, and are then listed as a member only.
+  present = database.members()
+  removed = database.state().removed_members.all().to_list()
+  MembersResponse {
+    members: present.list().items.map(describe),
+    removed: removed
+      .filter(((id, _)) => present.get(id) is none)
+      .map(((id, member)) => RemovedResponse { id, name: member.name }),
+  }
 }
 
 data NewMember is Json { name: Text, password: Text, role: Role }
@@ -76,12 +86,14 @@ fn add(admin: Staff<Text>, request: Request, new: NewMember) -> Response {
 // themselves, so one is always left. A removed member's runs stay, since they're the team's.
 fn remove(admin: Staff<Text>, request: Request, id: Str) -> Response {
   permission = members.allowed_by_app()
-  database.write(request, admin, (_, tx) => {
+  database.write(request, admin, (state, tx) => {
+    check_role(tx, :admin)
     if id == tx.user_id {
       fail error.conflict("An admin can't remove themselves.", code: "is_self")
     }
 
-    _ = error.found(tx.members.get(id))
+    member = error.found(tx.members.get(id))
+    state.removed_members.insert(id, RemovedMember { name: member.name })
     members.remove_account(edit tx, id, permission, database)
     http.empty(204)
   })

@@ -72,6 +72,9 @@ pub OutlookIndexes is store.Indexes<Text, SavedOutlook> {
   }
 }
 
+// What's kept of a member who was removed, so that their runs and issued outlooks still name them.
+pub data RemovedMember { name: Text }
+
 // The whole team may read every row, so none is `Private`.
 pub type State {
   pub models: store.Table<Text, Model> = store.Table(),  // by name
@@ -80,6 +83,7 @@ pub type State {
   // These two are by the issued outlook's id. The outlooks themselves wouldn't fit in memory.
   pub issued: store.Table<Text, Issued, store.InMemory, IssuedIndexes> = store.Table(),
   pub outlooks: store.Table<Text, SavedOutlook, store.OnDisk, OutlookIndexes> = store.Table(),
+  pub removed_members: store.Table<Text, RemovedMember> = store.Table(),  // by the member's id
 }
 
 pub State is store.Tables
@@ -121,7 +125,7 @@ pub State is saved_state.Stored {
 
   fn rules(before: State, after: State, edit tx: Tx) {
     // A new table won't compile until it's listed here.
-    State { models, uploads, issued, outlooks } = after
+    State { models, uploads, issued, outlooks, removed_members } = after
 
     is_admin = tx.role >= Role.admin.rank
     kept_only_admin = tx.keeps_rule(
@@ -129,6 +133,12 @@ pub State is saved_state.Stored {
       models.all_changes(before.models, (_, _, _) => is_admin),
     )
     proved require kept_only_admin
+
+    kept_names = tx.keeps_rule(
+      "a removed member's name is added by an admin, and never edited or deleted",
+      removed_members.all_changes(before.removed_members, (_, was, _) => is_admin and was is none),
+    )
+    proved require kept_names
 
     is_contributor = tx.role >= Role.contributor.rank
     is_allowed = uploads.all_changes(before.uploads, (_, was, now) => {

@@ -40,6 +40,20 @@ test "only an admin changes a model" {
     == (role is :admin)
 }
 
+fn keep_name(edit state: State, id: Str, name: Str) {
+  state.removed_members.put(id, RemovedMember { name })
+}
+
+test "a removed member's name is added by an admin, and never edited or deleted" {
+  role = each(Role.all)
+  var before = State {}
+  keep_name(edit before, "1", "cid")
+  expect is_allowed_from(before, "ann", role, state => keep_name(edit state, "2", "cid"))
+    == (role is :admin)
+  expect not is_allowed_from(before, "ann", role, state => keep_name(edit state, "1", "dee"))
+  expect not is_allowed_from(before, "ann", role, state => state.removed_members.remove("1"))
+}
+
 test "there are at most 100 models" {
   expect is_allowed("ann", :admin, state => for i in 1..100 { add_model(edit state, "m{i}") })
   expect not is_allowed("ann", :admin, state => for i in 1..101 { add_model(edit state, "m{i}") })

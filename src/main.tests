@@ -2,6 +2,7 @@
 import codec
 import error
 import json
+import random
 import sha256
 import sim
 import tasks
@@ -1628,6 +1629,43 @@ test "whatever fails, a member who's being removed keeps their name" with scenar
     listed = admin.get("/members")
     expect everyone_in(listed) == everyone
     if removal.end is :status(204) { expect column(listed, "removed", "id") == [id] }
+  })
+}
+
+fn get_range(client: TestClient, path: Str, range: Str) -> Reply {
+  client.with_header("range", "bytes={range}").get(path)
+}
+
+// No stretch of these bytes repeats, so a range from the wrong place is noticed.
+fn noise(size: Size) -> List<u8> {
+  var rng = random.new(1)
+  List.filled_by(size, _ => u8(rng.below(256)))
+}
+
+test "a broken download is resumed, even of a withdrawn run" with scenarios {
+  set_time_limit(120s)
+  with_server(() => {
+    Team { contributor, analyst, .. } = team_with_runs()
+    contents = noise(3_000_000)
+    run = upload(contributor, "B 2 2001-01-01 2001-01 2001-07", contents)
+    file = run.text_at("download")
+    rest = get_range(analyst, file, "1000000-")
+    expect rest.status() == 206 and rest.header("content-range") == "bytes 1000000-2999999/3000000"
+    expect codec.hex(sha256.sha256(concat([contents[..1_000_000], rest.bytes()])))
+      == run.text_at("sha256")
+    expect get_range(analyst, file, "3000000-").status() == 416
+    expect get_range(anonymous(), file, "1000000-").status() == 401
+
+    other = "/runs/{run_id(analyst, "A", "2015-01-01")}"
+    other_tag = analyst.get("{other}/file").header("etag")
+    whole = get_range(analyst.with_header("if-range", other_tag), file, "1000000-")
+    expect whole.status() == 200 and whole.bytes() == contents
+
+    _ = issue(analyst, "FMA", fma_2026)
+    expect contributor.delete(other).status() == 204
+    _ = upload_to_july(contributor, "A", "2015-01-01", "corrected")
+    withdrawn = get_range(analyst, "{other}/file", "1-")
+    expect withdrawn.status() == 206 and withdrawn.body == " 2015"
   })
 }
 

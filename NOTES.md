@@ -16,8 +16,8 @@
    never passed over for an older one, and an outlook is empty only if no forecast is usable. A run
    that `leave_out` names isn't usable in that outlook, as a forecast or as a hindcast.
 5. Every run that isn't withdrawn is either in the outlook or excluded with a true reason.
-6. A download is exactly the file that was uploaded under those labels, and an upload that was
-   acknowledged is kept until its contributor or an admin deletes it.
+6. A download is exactly the file that was uploaded under those labels, even if it's resumed. An
+   upload that was acknowledged is kept until its contributor or an admin deletes it.
 7. Only the team sees anything, only contributors and admins upload, and only admins set limits or
    delete an issued outlook.
 8. On `GET /outlook`, `GET /runs`, `POST /runs`, `GET /issued` and `POST /issued`, every query

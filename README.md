@@ -28,6 +28,14 @@ The two admin settings add the first member, and are only needed once. In anothe
 That selects the 2026 run with the hindcasts for 2024 and 2025, and excludes 2023 as
 `year_not_used`. To fetch a file, `GET` its `download` path. To upload a real one, use `-T FILE`.
 
+A download takes a single `Range`, with or without `If-Range`. So if this breaks off, run it again,
+and it resumes:
+
+    curl -f -H "$auth" -C - -o FILE $api/runs/ID/file
+
+`-f` keeps an error's text out of the file. Give each run its own FILE, since a correction is another
+run, and curl would add its bytes to the old one's.
+
 ## Leaving a doubtful run out
 An analyst who doesn't trust a file can ask for the outlook without it. This leaves out the run for
 2024, so the years are 2023 and 2025:

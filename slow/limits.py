@@ -61,6 +61,16 @@ def check_largest_file(client):
         assert received == chunk
         digest.update(received)
     assert digest.hexdigest() == run["sha256"]
+
+    for start in [(4 << 30) + 1, MAX_FILE_BYTES - 1]:
+        connection, resume = client.connect(), {"range": f"bytes={start}-"}
+        connection.request("GET", run["download"], headers=client.headers | resume)
+        response, offset = connection.getresponse(), start % len(chunk)
+        assert (response.status, response.length) == (206, MAX_FILE_BYTES - start)
+        assert response.read(len(chunk) - offset) == chunk[offset:]
+        while received := response.read(len(chunk)):
+            assert received == chunk
+        assert response.length == 0
     client.open("DELETE", f"/runs/{run['id']}", status=204)
 
 

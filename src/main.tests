@@ -1669,6 +1669,56 @@ test "a broken download is resumed, even of a withdrawn run" with scenarios {
   })
 }
 
+// A stored file is checked in blocks, so this one has several, and a last that's short.
+const ranged_size = 200_000
+
+type Offset = Int where 0 <= it <= ranged_size + 1
+
+test "a range has just the uploaded bytes, and is the same with the file's ETag in If-Range" (
+  first: Offset,
+  last: Offset,
+) with scenarios {
+  set_time_limit(120s)
+  with_server(() => {
+    (admin, contents) = (admin_with_model(), noise(ranged_size))
+    run = upload(admin, january_run, contents)
+    file = run.text_at("download")
+    whole = admin.get(file)
+    tagged = admin.with_header("if-range", whole.header("etag"))
+    (low, high) = (min(first, last), max(first, last))
+    for (range, from, to) in [
+      ("{low}-", low, ranged_size),
+      ("{low}-{high}", low, min(high + 1, ranged_size)),
+      ("-{high}", max(ranged_size - high, 0), ranged_size),
+      ("65535-65536", 65_535, 65_537),
+    ] {
+      for reply in [get_range(admin, file, range), get_range(tagged, file, range)] {
+        if from >= to {
+          expect reply.status() == 416 and reply.header("content-range") == "bytes */{ranged_size}"
+          continue
+        }
+
+        expect reply.status() == 206 and reply.bytes() == contents[from..to]
+        expect reply.header("content-range") == "bytes {from}-{to - 1}/{ranged_size}"
+        expect_download_headers(reply, run.text_at("id"))
+      }
+    }
+
+    several = get_range(admin, file, "0-1,{low}-{high}")
+    expect several.status() == 200 and several.bytes() == contents
+    expect_download_headers(whole, run.text_at("id"))
+  })
+}
+
+fn expect_download_headers(reply: Reply, id: Str) {
+  expect reply.header("content-type") == "application/octet-stream"
+  expect reply.header("content-disposition")
+    .starts_with("attachment; filename=\"CFS_v2_2027-01-05_{id}\"")
+  expect reply.header("content-security-policy") == "sandbox; default-src 'none'"
+  expect reply.header("cache-control") == "private, no-store"
+  expect reply.header("accept-ranges") == "bytes"
+}
+
 // An outlook takes no simulated time, so this stands in for one that takes 70 seconds.
 fn hold_a_turn(_: http.SignedIn<Text>) {
   _ = slots.run_when_free("outlooks", () => 2, 1s, () => tasks.sleep(70s))

@@ -1,6 +1,6 @@
 // A short check of the built server, with real sockets and files: a large upload survives a kill,
-// and comes back through an outlook, and then through an issued one after it's withdrawn.
-// slow/limits.py tries the largest sizes.
+// and comes back, whole or resumed, through an outlook, and then through an issued one after it's
+// withdrawn. slow/limits.py tries the largest sizes.
 import exec
 import json { Json }
 import settings
@@ -42,6 +42,10 @@ fn upload(api: web.Client, year: Int, contents: [u8]) {
 fn check_file(api: web.Client, id: Str, uploaded: [u8]) {
   file = api.request("/runs/{id}/file", web.Request { max_body: large_file_bytes })
   if file.body != uploaded { panic("the forecast's file has changed") }
+
+  resume = web.Request { headers: [("range", "bytes=1000000-")], max_body: large_file_bytes }
+  rest = api.request("/runs/{id}/file", resume)
+  if rest.status != 206 or rest.body != uploaded[1_000_000..] { panic("it isn't resumed") }
 }
 
 fn main() {

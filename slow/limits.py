@@ -101,6 +101,15 @@ def check_largest_outlook(client):
     assert client.call("POST", ISSUE + "x", status=409)["error"] == "too_large"
 
 
+def check_most_pages(client):
+    ids, start = [], ""
+    while start is not None:
+        page = client.call("GET", f"/runs?limit=1000&from={start}")
+        ids += [run["id"] for run in page["runs"]]
+        start = page["next"]
+    assert len(ids) == len(set(ids)) == 100_000
+
+
 def check_most_left_out(client):
     """Each model does without its newest forecast, in an outlook that's then issued."""
     usual = client.call("GET", OUTLOOK)
@@ -308,6 +317,7 @@ def main(program):
                 client.call("PUT", f"/models/{model}", '{"run_limit":100}', status=201)
             run_check(check_largest_file, client)
             run_check(check_largest_outlook, client)
+            run_check(check_most_pages, client)
             run_check(check_most_left_out, client)
 
         # The same 100,000 runs on a small server, with more usual limits.

@@ -1,9 +1,11 @@
 # Notes
 
 ## Open questions
-- Should `leave_out` accept a withdrawn run's id? A named run is listed as `left_out`, but rule 10
-  keeps a withdrawn run out of every new outlook. For now it gets 400 `unknown_run`, as a deleted
-  run's does. The other choice is to accept it and not list it.
+- Should a 21st login end a member's oldest token, even if it's still being used? That was settled
+  as today's behavior, but the server ends the one that has gone longest without a new request. They
+  differ only if an older token was used after a newer one. It's unchanged, and README.md says so.
+- Should `GET /issued/:id` refuse a query or a body? It takes no settings, and ignores both, as the
+  other routes outside rule 8 do. So `?leave_out=N` there gives the outlook as it was issued.
 
 ## Rules that must always hold
 1. A forecast is never paired with hindcasts from another model, version or starting month.
@@ -38,7 +40,8 @@
 - `unexpected_body` comes before any refusal of the query, and before a repeat's first reply. Only
   401, and 413 for a body over 64 KiB, come sooner. A chunked body counts even if it's empty.
 - A `from` is recognized by a checksum, which isn't secret and doesn't depend on the stored data. So
-  a `next` from another copy of the service is taken as the same place in this one's list.
+  a `next` from another copy of the service is taken as the same place in this one's list, and one
+  that's forged on purpose isn't refused.
 - A model's limit counts forecasts only, and each brings its hindcasts along. So a limit of 1 with
   30 years gives 31 files.
 - `min_years` is 10 unless the analyst gives another number.

@@ -33,8 +33,8 @@ and it resumes:
 
     curl -f -H "$auth" -C - -o FILE $api/runs/ID/file
 
-`-f` keeps an error's text out of the file. Give each run its own FILE, since a correction is another
-run, and curl would add its bytes to the old one's.
+`-f` keeps an error's text out of the file. Give each run its own FILE, since a correction is
+another run, and curl would add its bytes to the old one's.
 
 ## Leaving a doubtful run out
 An analyst who doesn't trust a file can ask for the outlook without it. This leaves out the run for
@@ -48,7 +48,8 @@ and an empty value names no run. It changes no run and no other outlook. Each ru
 excluded as `left_out`, and the rest is worked out as if they weren't stored:
 - A forecast's place goes to the next newest usable one.
 - A hindcast's place goes to the next nearest. If it was that year's only one, every model loses the
-  year, or else its forecast is excluded.
+  year, or else its forecast is excluded. So leaving out one hindcast can cost a whole model its
+  place.
 
 A piece that isn't a run's id gets 400 `unknown_run`, and so does an empty one or a withdrawn run's
 id. More than 100 pieces get 400 `bad_request`. Both have `field` as `leave_out`. `POST /issued`
@@ -77,6 +78,9 @@ It leaves `GET /runs` and new outlooks, and its labels are free for a correction
 working. It still counts toward the limits on runs and space, its model can't be deleted, and
 deleting it again gets 409 `in_use`. It goes for good when an admin deletes the last issued outlook
 that uses it.
+
+A correction counts as a later upload. So if two forecasts start on the same day, correcting one can
+change which version or model is selected. To choose the other, name the correction in `leave_out`.
 
 Issuing has the refusals of `GET /outlook`, and these, which are 409s:
 
@@ -128,14 +132,41 @@ turn gets 429 `busy`.
 
 Issued outlooks are kept on disk, so 1,000 of 1 MB fit a server with 512 MB of memory. The store
 also holds up to 350 MB of the disk in reserve. Data from an earlier release opens as it is, but
-going back to that release can take a backup. Members whom it removed aren't in `removed`.
+going back to that release can take a backup. `removed` lacks the members who were removed before
+there was such a list.
 
-Three more limits:
+More limits:
 - Repeating an upload with its `idempotency-key` after the run was deleted replays the old reply
-  and stores nothing. Use a new key to upload it again. The same goes for a deleted issued outlook.
+  and stores nothing. Use a new key to upload it again. Issuing again under an old key also replays
+  the first reply, even after the issued outlook was deleted.
+- A member has up to 20 tokens that work. Logging in once more ends the oldest, and any upload
+  that's using it, so log in once for a batch of files. The oldest is the one that has gone longest
+  without a new request.
+- A stored file that's missing isn't noticed until it's downloaded, which gets 503. An outlook that
+  uses it can still be issued.
 - Deleting an issued outlook with 60,000 withdrawn runs holds up other writes for about 5 seconds,
   and their contributor's uploads for about 10 more.
 - A removed member's download may run on for some seconds.
+
+## Backing up and restoring
+A whole backup is all of `DATA` from one moment: the records, and the runs' files in `DATA/blobs`. A
+copy of a running server's folder may not fit together, so stop the server first, with Ctrl-C or
+SIGTERM, and wait for it to exit. Then run this, and start it again:
+
+    (umask 077 && tar -chf backup.tar -C "${DATA:-data}" .)
+
+`-h` includes any subfolder that's linked to another disk. Keep the backup on another machine, and
+keep it private, since it has the files and the members' password hashes.
+
+To restore it, stop the server, and unpack all of it into a new folder, never over the old one:
+
+    mkdir -m 700 restored && tar -xf backup.tar -C restored
+    DATA=restored DATA_THERE=1 tmp/main
+
+With `DATA_THERE=1`, the server won't start on a folder that has no records. It does start without
+the runs' files, so download some and compare their `sha256`. Everything since the backup is undone,
+so members who were removed since, old passwords and ended tokens work again. Repeat those changes
+before you let the team in.
 
 ## How an outlook is chosen
 These steps pass over the runs in `leave_out`.
@@ -211,11 +242,13 @@ the next list's rule for a new run's dates.
 - A model isn't deleted if any of its runs are found.
 - A run is withdrawn only if an issued outlook is found to use it. One that isn't withdrawn is
   removed only if none is found.
+- Only an admin adds to the names of removed members, and none is ever edited or deleted.
 - No change goes past 100 models, 100,000 runs or 1,000 issued outlooks.
 
 Finding a model's runs, and the issued outlooks that use a run, is only tested. Each issued outlook
 is saved with a list of the runs that it uses. It's proved that the list is made from exactly its
-`downloads`, but only tested that this is the list that's saved.
+`downloads`, but only tested that this is the list that's saved. That removing a member saves their
+name is only tested too.
 
 The proofs trust the library that stores the data, and that sign-in gives each caller the right
 role. They say nothing of a request that panics or runs out of time or memory.
@@ -238,9 +271,16 @@ role. They say nothing of a request that panics or runs out of time or memory.
   `withdrawn` and `issued_in`, a withdrawn run's bytes and its count toward space, and issuing,
   withdrawing and deleting through races, crashes, power failures and disk faults.
 - Of `leave_out`: its refusals, repeats and races, and that it changes no run and no other outlook.
-- On the built server: a kill (test/run.stet), and the largest file, the largest and slowest
-  outlooks, 100 runs left out of 100,000, four outlooks at once in 512 MB, so many at once that some
-  get 429, 1,000 issued outlooks in 512 MB and the refusal of one more, the largest ones, and
-  issuing during steady deletions (slow/limits.py, which is run by hand).
+- That a body, an empty value or a wrong `from` is refused, and that a real `next` gives just the
+  later runs, whichever are deleted.
+- That `GET /members` names everyone who was a member, through races, crashes and disk faults, and
+  which token a 21st login ends.
+- That a range has exactly the uploaded bytes, with or without `If-Range`.
+- On the built server: a kill and a resumed download (test/run.stet), and the largest file, whole
+  and resumed, paging through 100,000 runs, the largest and slowest outlooks, 100 runs left out of
+  100,000, four outlooks at once in 512 MB, so many at once that some get 429, 1,000 issued outlooks
+  in 512 MB and the refusal of one more, the largest ones, and issuing during steady deletions
+  (slow/limits.py, which is run by hand).
 
-Nothing checks that a file's contents match its labels.
+Nothing checks that a file's contents match its labels. The steps for a backup were only tried by
+hand.

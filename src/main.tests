@@ -1719,6 +1719,24 @@ fn expect_download_headers(reply: Reply, id: Str) {
   expect reply.header("accept-ranges") == "bytes"
 }
 
+test "a 21st login ends the token that has gone longest without a request" with scenarios {
+  with_server(() => {
+    var clients = List<TestClient>()
+    for _ in 0..20 {
+      clients.push(log_in("boss"))
+      wait(2m)
+    }
+
+    ended = each(0, 1)
+    if ended == 1 { expect clients[0].get("/models").status() == 200 }
+    wait(2m)
+    clients.push(log_in("boss"))
+    for i, client in clients {
+      expect client.get("/models").status() == if i == ended { 401 } else { 200 }
+    }
+  })
+}
+
 // An outlook takes no simulated time, so this stands in for one that takes 70 seconds.
 fn hold_a_turn(_: http.SignedIn<Text>) {
   _ = slots.run_when_free("outlooks", () => 2, 1s, () => tasks.sleep(70s))

@@ -1,6 +1,9 @@
 # Notes
 
 ## Open questions
+- May the server use Stet's `server/blobs`? A `Range` with no `If-Range` should get its range, and
+  gets the whole file. Only that module's `send_with_headers` does it, and it isn't part of this
+  kit, though it compiles. For now README.md gives a command that resumes with `If-Range`.
 - Should a 21st login end a member's oldest token, even if it's still being used? That was settled
   as today's behavior, but the server ends the one that has gone longest without a new request. They
   differ only if an older token was used after a newer one. It's unchanged, and README.md says so.

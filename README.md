@@ -28,10 +28,12 @@ The two admin settings add the first member, and are only needed once. In anothe
 That selects the 2026 run with the hindcasts for 2024 and 2025, and excludes 2023 as
 `year_not_used`. To fetch a file, `GET` its `download` path. To upload a real one, use `-T FILE`.
 
-A download takes a single `Range`, with or without `If-Range`. So if this breaks off, run it again,
-and it resumes:
+A download takes a single `Range` only if `If-Range` has the file's ETag, so `curl -C -` alone fails
+with error 33. If this breaks off, run it again, and it resumes:
 
-    curl -f -H "$auth" -C - -o FILE $api/runs/ID/file
+    file=$api/runs/ID/file
+    etag=$(curl -sfI -H "$auth" $file | tr -d '\r' | sed -n 's/^etag: //p')
+    curl -f -H "$auth" -H "If-Range: $etag" -C - -o FILE $file
 
 `-f` keeps an error's text out of the file. Give each run its own FILE, since a correction is
 another run, and curl would add its bytes to the old one's.
@@ -275,12 +277,12 @@ role. They say nothing of a request that panics or runs out of time or memory.
   later runs, whichever are deleted.
 - That `GET /members` names everyone who was a member, through races, crashes and disk faults, and
   which token a 21st login ends.
-- That a range has exactly the uploaded bytes, with or without `If-Range`.
+- That a range has exactly the uploaded bytes.
 - On the built server: a kill and a resumed download (test/run.stet), and the largest file, whole
   and resumed, paging through 100,000 runs, the largest and slowest outlooks, 100 runs left out of
   100,000, four outlooks at once in 512 MB, so many at once that some get 429, 1,000 issued outlooks
   in 512 MB and the refusal of one more, the largest ones, and issuing during steady deletions
   (slow/limits.py, which is run by hand).
 
-Nothing checks that a file's contents match its labels. The steps for a backup were only tried by
-hand.
+Nothing checks that a file's contents match its labels. The commands for a backup and for resuming
+were only tried by hand.

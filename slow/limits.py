@@ -62,8 +62,9 @@ def check_largest_file(client):
         digest.update(received)
     assert digest.hexdigest() == run["sha256"]
 
+    etag = response.getheader("etag")
     for start in [(4 << 30) + 1, MAX_FILE_BYTES - 1]:
-        connection, resume = client.connect(), {"range": f"bytes={start}-"}
+        connection, resume = client.connect(), {"range": f"bytes={start}-", "if-range": etag}
         connection.request("GET", run["download"], headers=client.headers | resume)
         response, offset = connection.getresponse(), start % len(chunk)
         assert (response.status, response.length) == (206, MAX_FILE_BYTES - start)

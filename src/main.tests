@@ -1636,6 +1636,15 @@ fn get_range(client: TestClient, path: Str, range: Str) -> Reply {
   client.with_header("range", "bytes={range}").get(path)
 }
 
+// Asks for a range as README.md says to, with the file's ETag in If-Range.
+fn resume(client: TestClient, path: Str, range: Str) -> Reply {
+  get_range(
+    client.with_header("if-range", client.call("HEAD", path, "").header("etag")),
+    path,
+    range,
+  )
+}
+
 // No stretch of these bytes repeats, so a range from the wrong place is noticed.
 fn noise(size: Size) -> List<u8> {
   var rng = random.new(1)
@@ -1649,11 +1658,11 @@ test "a broken download is resumed, even of a withdrawn run" with scenarios {
     contents = noise(3_000_000)
     run = upload(contributor, "B 2 2001-01-01 2001-01 2001-07", contents)
     file = run.text_at("download")
-    rest = get_range(analyst, file, "1000000-")
+    rest = resume(analyst, file, "1000000-")
     expect rest.status() == 206 and rest.header("content-range") == "bytes 1000000-2999999/3000000"
     expect codec.hex(sha256.sha256(concat([contents[..1_000_000], rest.bytes()])))
       == run.text_at("sha256")
-    expect get_range(analyst, file, "3000000-").status() == 416
+    expect resume(analyst, file, "3000000-").status() == 416
     expect get_range(anonymous(), file, "1000000-").status() == 401
 
     other = "/runs/{run_id(analyst, "A", "2015-01-01")}"
@@ -1664,7 +1673,7 @@ test "a broken download is resumed, even of a withdrawn run" with scenarios {
     _ = issue(analyst, "FMA", fma_2026)
     expect contributor.delete(other).status() == 204
     _ = upload_to_july(contributor, "A", "2015-01-01", "corrected")
-    withdrawn = get_range(analyst, "{other}/file", "1-")
+    withdrawn = resume(analyst, "{other}/file", "1-")
     expect withdrawn.status() == 206 and withdrawn.body == " 2015"
   })
 }
@@ -1674,7 +1683,7 @@ const ranged_size = 200_000
 
 type Offset = Int where 0 <= it <= ranged_size + 1
 
-test "a range has just the uploaded bytes, and is the same with the file's ETag in If-Range" (
+test "a range has just the uploaded bytes, and is only sent with the file's ETag in If-Range" (
   first: Offset,
   last: Offset,
 ) with scenarios {
@@ -1684,7 +1693,6 @@ test "a range has just the uploaded bytes, and is the same with the file's ETag 
     run = upload(admin, january_run, contents)
     file = run.text_at("download")
     whole = admin.get(file)
-    tagged = admin.with_header("if-range", whole.header("etag"))
     (low, high) = (min(first, last), max(first, last))
     for (range, from, to) in [
       ("{low}-", low, ranged_size),
@@ -1692,19 +1700,20 @@ test "a range has just the uploaded bytes, and is the same with the file's ETag 
       ("-{high}", max(ranged_size - high, 0), ranged_size),
       ("65535-65536", 65_535, 65_537),
     ] {
-      for reply in [get_range(admin, file, range), get_range(tagged, file, range)] {
-        if from >= to {
-          expect reply.status() == 416 and reply.header("content-range") == "bytes */{ranged_size}"
-          continue
-        }
-
-        expect reply.status() == 206 and reply.bytes() == contents[from..to]
-        expect reply.header("content-range") == "bytes {from}-{to - 1}/{ranged_size}"
-        expect_download_headers(reply, run.text_at("id"))
+      untagged = get_range(admin, file, range)
+      expect untagged.status() == 200 and untagged.bytes() == contents
+      reply = resume(admin, file, range)
+      if from >= to {
+        expect reply.status() == 416 and reply.header("content-range") == "bytes */{ranged_size}"
+        continue
       }
+
+      expect reply.status() == 206 and reply.bytes() == contents[from..to]
+      expect reply.header("content-range") == "bytes {from}-{to - 1}/{ranged_size}"
+      expect_download_headers(reply, run.text_at("id"))
     }
 
-    several = get_range(admin, file, "0-1,{low}-{high}")
+    several = resume(admin, file, "0-1,{low}-{high}")
     expect several.status() == 200 and several.bytes() == contents
     expect_download_headers(whole, run.text_at("id"))
   })

@@ -4,7 +4,6 @@ import format { Flat }
 import json { Json }
 import time { Date, YearMonth }
 import server/attachments
-import server/blobs
 import server/http { Later, Request, Response, SignedIn }
 import server/rules
 import server/verbs { Verbs }
@@ -126,11 +125,14 @@ fn download(_: SignedIn<Text>, edit out: http.Stream, request: Request, id: Str)
 
   // The id keeps names apart where the labels don't, as for "a_b" with "c" and "a" with "b_c".
   name = "{labels.model}_{labels.version}_{labels.start}_{id}"
-  head = http.user_file_download("application/octet-stream", name, [])
-
-  // Unlike `attachments.send`, this gives a range with no If-Range. That's safe, since a run's file
-  // never changes and its id is never reused.
-  blobs.send_with_headers(request, database.upload_folder(), file.blob, head, edit out)
+  attachments.send(
+    request,
+    database.upload_folder(),
+    file,
+    "application/octet-stream",
+    name,
+    edit out,
+  )
 }
 
 type PageSize = Int where 1 <= it <= 1_000

@@ -43,7 +43,9 @@ fn check_file(api: web.Client, id: Str, uploaded: [u8]) {
   file = api.request("/runs/{id}/file", web.Request { max_body: large_file_bytes })
   if file.body != uploaded { panic("the forecast's file has changed") }
 
-  resume = web.Request { headers: [("range", "bytes=1000000-")], max_body: large_file_bytes }
+  etag = file.header("etag") else panic("the file has no ETag")
+  headers: List<(Str, Str)> = [("range", "bytes=1000000-"), ("if-range", etag)]
+  resume = web.Request { headers, max_body: large_file_bytes }
   rest = api.request("/runs/{id}/file", resume)
   if rest.status != 206 or rest.body != uploaded[1_000_000..] { panic("it isn't resumed") }
 }

@@ -1,15 +1,5 @@
 # Notes
 
-## Open questions
-- May the server use Stet's `server/blobs`? A `Range` with no `If-Range` should get its range, and
-  gets the whole file. Only that module's `send_with_headers` does it, and it isn't part of this
-  kit, though it compiles. For now README.md gives a command that resumes with `If-Range`.
-- Should a 21st login end a member's oldest token, even if it's still being used? That was settled
-  as today's behavior, but the server ends the one that has gone longest without a new request. They
-  differ only if an older token was used after a newer one. It's unchanged, and README.md says so.
-- Should `GET /issued/:id` refuse a query or a body? It takes no settings, and ignores both, as the
-  other routes outside rule 8 do. So `?leave_out=N` there gives the outlook as it was issued.
-
 ## Rules that must always hold
 1. A forecast is never paired with hindcasts from another model, version or starting month.
 2. Every selected run covers the whole season: a forecast in the outlook's year, and a hindcast in

@@ -1,6 +1,5 @@
 // These tests run the real server on a simulated network, disk and clock.
 import codec
-import error
 import json
 import random
 import sha256
@@ -1748,8 +1747,7 @@ test "a 21st login ends the token that has gone longest without a request" with 
 
 // An outlook takes no simulated time, so this stands in for one that takes 70 seconds.
 fn hold_a_turn(_: http.SignedIn<Text>) {
-  _ = slots.run_when_free("outlooks", () => 2, 1s, () => tasks.sleep(70s))
-    else fail error.conflict("no turn was free")
+  outlook_route.in_turn(() => { _ = tasks.sleep(70s) })
 }
 
 // This stands in for a second try at issuing that takes 40 seconds.
@@ -1757,12 +1755,18 @@ fn pause_deletions(_: http.SignedIn<Text>) {
   deletions.pause_during(() => { _ = tasks.sleep(40s) })
 }
 
-// Serves the real routes, and those two. A member's files may have only 1,000 bytes.
-fn main_with_slow_route() -> u8 {
-  options = saved_state.Options { files: attachments.Options { max_bytes_per_owner: 1_000 } }
+// How a test's server differs from `main`, where the real one would take too long or too much data.
+data Alterations { has_slow_routes: Bool = false, max_bytes_per_member: Size = 1 << 40 }
+
+fn with_altered_server(alterations: Alterations, scene: fn()) {
+  scenarios.run(() => altered_main(alterations), settings: admin_settings, scene)
+}
+
+fn altered_main(alterations: Alterations) -> u8 {
+  quotas = attachments.Options { max_bytes_per_owner: alterations.max_bytes_per_member }
   {
     with slots.Slots = slots.SlotTable.new(),
-        saved_state.Store = saved_state_disk.open(database, options) {
+        saved_state.Store = saved_state_disk.open(database, saved_state.Options { files: quotas }) {
       members.add_admin_from_env("ADMIN_NAME", "ADMIN_PASSWORD", database, Role.admin.rank)
       http.serve(
         "127.0.0.1",
@@ -1772,10 +1776,7 @@ fn main_with_slow_route() -> u8 {
         http.coded_errors,
         router => {
           add_routes(edit router)
-          router.with(http.Options { time_limit: 2m }, group => {
-            group.read("GET /slow", hold_a_turn)
-            group.read("GET /pause", pause_deletions)
-          })
+          if alterations.has_slow_routes { add_slow_routes(edit router) }
         },
         store: database.upkeep(),
       )
@@ -1787,9 +1788,16 @@ fn main_with_slow_route() -> u8 {
   0
 }
 
+fn add_slow_routes(edit router: http.Router<Text>) {
+  router.with(http.Options { time_limit: 2m }, group => {
+    group.read("GET /slow", hold_a_turn)
+    group.read("GET /pause", pause_deletions)
+  })
+}
+
 test "an outlook that has waited a minute for its turn gets 429, and later ones are served"
     with scenarios {
-  scenarios.run(main_with_slow_route, settings: admin_settings, () => {
+  with_altered_server(Alterations { has_slow_routes: true }, () => {
     admin = admin_with_two_models().with_timeout(2m)
     alone = admin.get(autumn_2026)
 
@@ -1808,7 +1816,7 @@ test "an outlook that has waited a minute for its turn gets 429, and later ones 
 }
 
 test "an issue waits for its turn as an outlook does, and gets 429 after a minute" with scenarios {
-  scenarios.run(main_with_slow_route, settings: admin_settings, () => {
+  with_altered_server(Alterations { has_slow_routes: true }, () => {
     admin = log_in("boss").with_timeout(2m)
     _ = upload_forecasts(admin, 1)
     replies = tasks.map_index(4, i => {
@@ -1823,7 +1831,7 @@ test "an issue waits for its turn as an outlook does, and gets 429 after a minut
 }
 
 test "a deletion waits while deletions are paused, and then goes through" with scenarios {
-  scenarios.run(main_with_slow_route, settings: admin_settings, () => {
+  with_altered_server(Alterations { has_slow_routes: true }, () => {
     admin = log_in("boss").with_timeout(2m)
     run = "/runs/{upload_forecasts(admin, 1)[0]}"
     statuses = tasks.map_index(4, i => {
@@ -1841,7 +1849,7 @@ test "a deletion waits while deletions are paused, and then goes through" with s
 
 test "a withdrawn run takes up its contributor's space until its issued outlook is deleted"
     with scenarios {
-  scenarios.run(main_with_slow_route, settings: admin_settings, () => {
+  with_altered_server(Alterations { max_bytes_per_member: 1_000 }, () => {
     admin = log_in("boss")
     _ = upload_forecasts(admin, 1)
     (labels, large) = ("A 1 2026-01-15 2026-01 2026-07", "x".repeat(600))

@@ -15,6 +15,7 @@ import server/verbs { Verbs }
 import ./deletions
 import ./labels { Labels }
 import ./query { field_names }
+import ./samples
 
 const admin_settings: [Str] = ["ADMIN_NAME=boss", "ADMIN_PASSWORD=boss password"]
 
@@ -44,6 +45,26 @@ fn upload(client: TestClient, labels: Str, contents: [u8]) -> Reply {
   [model, version, day, first, last] = labels.words().list() else panic("a run has five labels")
   query = "model={model}&version={version}&start={day}&first_month={first}&last_month={last}"
   client.call_with_bytes("POST", "/runs?{query}", contents)
+}
+
+// Uploads a run that covers seven months from its start, such as January to July, and returns its
+// id. `name` is its model, version and start, as in "A 1 2026-01-15". Without `contents`, the file
+// holds that name.
+fn upload_run(client: TestClient, name: Str, contents: Str? = none) -> Text {
+  first = samples.month(name.last_bytes(10).first_bytes(7))
+  last = first.plus_months(6) else panic("that's a month")
+  run = upload(client, "{name} {first} {last}", contents else name)
+  expect run.status() == 201
+  run.text_at("id")
+}
+
+// Uploads a run that starts on `day`, as in "01-05", of each year. Returns their ids.
+fn upload_yearly(client: TestClient, model_and_version: Str, day: Str, years: [Int]) -> List<Text> {
+  years.map(year => upload_run(client, "{model_and_version} {year}-{day}"))
+}
+
+fn years_from(first: Int, through: Int) -> List<Int> {
+  List.filled_by(through + 1 - first, i => first + i)
 }
 
 // Returns the admin, who has registered the model CFS with a limit of 2.
@@ -272,26 +293,17 @@ test "whatever fails, an acknowledged upload is kept and a retry doesn't save it
   })
 }
 
-// Uploads a run that starts on `day` of each year and covers January to June. Each file holds its
-// own model, version and start.
-fn upload_yearly(client: TestClient, model_and_version: Str, day: Str, years: [Int]) {
-  for year in years {
-    name = "{model_and_version} {year}-{day}"
-    expect upload(client, "{name} {year}-01 {year}-06", name).status() == 201
-  }
-}
-
 const autumn = "/outlook?first_month=2027-02&last_month=2027-04"
 
 test "an analyst names a season, and downloads each of its files once" with scenarios {
   with_server(() => {
     admin = admin_with_model()
     expect set_limit(admin, "BAM", 1).status() == 201
-    upload_yearly(admin, "BAM 1.2", "01-01", [2001, 2002, 2003, 2027])
-    upload_yearly(admin, "CFS v2", "01-06", [2002, 2003, 2004, 2027])
-    upload_yearly(admin, "CFS v2", "01-11", [2027])
-    upload_yearly(admin, "CFS v2", "01-01", [2027])
-    upload_yearly(admin, "CFS v3", "01-21", [2027])
+    _ = upload_yearly(admin, "BAM 1.2", "01-01", [2001, 2002, 2003, 2027])
+    _ = upload_yearly(admin, "CFS v2", "01-06", [2002, 2003, 2004, 2027])
+    _ = upload_run(admin, "CFS v2 2027-01-11")
+    _ = upload_run(admin, "CFS v2 2027-01-01")
+    _ = upload_run(admin, "CFS v3 2027-01-21")
 
     ann = new_member(admin, "ann", :analyst)
     reply = ann.get("{autumn}&min_years=2")
@@ -346,14 +358,14 @@ test "of two versions that start on one day, the later upload is the newer" with
       }
 
       version = "v{i * 7 % 20}"
-      upload_yearly(admin, "CFS {version}", "01-05", [2001])
-      ids.push(upload(admin, "CFS {version} 2027-01-05 2027-01 2027-06", "rain").text_at("id"))
+      _ = upload_run(admin, "CFS {version} 2001-01-05")
+      ids.push(upload_run(admin, "CFS {version} 2027-01-05"))
       expect admin.get("{autumn}&min_years=1").text_at("models.0.forecasts.0.id") == ids[i]
     }
 
     // A run that's corrected counts as a new upload.
     expect admin.delete("/runs/{ids[0]}").status() == 204
-    upload_yearly(admin, "CFS v0", "01-05", [2027])
+    _ = upload_run(admin, "CFS v0 2027-01-05")
     expect admin.get("{autumn}&min_years=1").text_at("models.0.forecasts.0.version") == "v0"
   })
 }
@@ -392,7 +404,7 @@ test "a model's December and January forecasts each get hindcasts of their own m
 test "an outlook that races with a deletion is the one from before it or after it" with scenarios {
   with_server(() => {
     admin = admin_with_model()
-    upload_yearly(admin, "CFS v2", "01-05", [2001, 2002, 2027])
+    _ = upload_yearly(admin, "CFS v2", "01-05", [2001, 2002, 2027])
     path = "{autumn}&min_years=1"
     before = admin.get(path)
     replies = simulate(only: [], () => tasks.map_index(3, i => {
@@ -412,9 +424,9 @@ test "an outlook that races with a deletion is the one from before it or after i
 test "an outlook needs ten years unless the analyst says otherwise" with scenarios {
   with_server(() => {
     admin = admin_with_model()
-    upload_yearly(admin, "CFS v2", "01-06", List.filled_by(10, i => 2018 + i))
+    _ = upload_yearly(admin, "CFS v2", "01-06", years_from(2018, 2027))
     expect admin.get(autumn).json_at("downloads") == "[]"
-    upload_yearly(admin, "CFS v2", "01-06", [1991])
+    _ = upload_run(admin, "CFS v2 1991-01-06")
     expect admin.get(autumn).int_at("years.size") == 10
   })
 }
@@ -466,15 +478,10 @@ fn admin_with_two_models() -> TestClient {
   admin = log_in("boss")
   for (model, limit) in [("A", 2), ("B", 1)] {
     expect set_limit(admin, model, limit).status() == 201
-    for year in List.filled_by(30, i => 1991 + i) + [2026] {
-      expect upload(admin, "{model} 1 {year}-01-01 {year}-01 {year}-07", "rain").status() == 201
-    }
+    _ = upload_yearly(admin, "{model} 1", "01-01", years_from(1991, 2020) + [2026])
   }
 
-  for year in List.filled_by(10, i => 2010 + i) + [2025] {
-    expect upload(admin, "A 1 {year}-12-01 {year}-12 {year + 1}-06", "rain").status() == 201
-  }
-
+  _ = upload_yearly(admin, "A 1", "12-01", years_from(2010, 2019) + [2025])
   admin
 }
 
@@ -495,14 +502,14 @@ test "one forecast shortens every model's history, unless min_years prevents it"
     admin = admin_with_two_models()
     short = admin.get(autumn_2026)
     expect short.status() == 200
-    expect short.json_at("years") == json.encode(List.filled_by(10, i => 2011 + i))
+    expect short.json_at("years") == json.encode(years_from(2011, 2020))
     expect forecast_starts(short, 0) == ["2026-01-01", "2025-12-01"]
     expect forecast_starts(short, 1) == ["2026-01-01"]
     expect admin.get("{autumn_2026}&").body == short.body
 
     long = admin.get("{autumn_2026}&min_years=30")
     expect long.status() == 200
-    expect long.json_at("years") == json.encode(List.filled_by(30, i => 1991 + i))
+    expect long.json_at("years") == json.encode(years_from(1991, 2020))
     for model in 0..2 { expect forecast_starts(long, model) == ["2026-01-01"] }
     expect long.text_at("models.0.excluded.10.start") == "2025-12-01"
     expect long.text_at("models.0.excluded.10.reason") == "missing_hindcasts"
@@ -592,19 +599,10 @@ fn team_with_runs() -> Team {
   (ann, bo) = (new_member(admin, "ann", :analyst), new_member(admin, "bo", :contributor))
   for model in ["A", "B"] {
     expect set_limit(admin, model, 1).status() == 201
-    for year in 2015..=2026 {
-      _ = upload_to_july(bo, model, "{year}-01-01", "{model} {year}")
-    }
+    _ = upload_yearly(bo, "{model} 1", "01-01", years_from(2015, 2026))
   }
 
   Team { admin, contributor: bo, analyst: ann }
-}
-
-// Uploads a run of version 1 that covers January to July, and returns its id.
-fn upload_to_july(client: TestClient, model: Str, day: Str, contents: Str) -> Text {
-  run = upload(client, "{model} 1 {day} {day[..4]}-01 {day[..4]}-07", contents)
-  expect run.status() == 201
-  run.text_at("id")
 }
 
 const since_2016 = "first_month=2026-02&last_month=2026-04&from_year=2016"
@@ -736,7 +734,7 @@ test "an issued outlook stays as it was, whatever happens to runs, limits and me
       and issued.header("content-type") == outlook.header("content-type")
     expect issued.body
       == summary.body.trim_suffix("}") + `,"withdrawn":[],"outlook":` + outlook.body + "}"
-    expect outlook.json_at("years") == json.encode(List.filled_by(10, i => 2016 + i))
+    expect outlook.json_at("years") == json.encode(years_from(2016, 2025))
     expect outlook.int_at("downloads.size") == 22
     for model in 0..2 {
       expect column(outlook, "models.{model}.excluded", "start") == ["2015-01-01"]
@@ -746,7 +744,7 @@ test "an issued outlook stays as it was, whatever happens to runs, limits and me
     expect anonymous().get(path).status() == 401
     expect analyst.get("/issued/unknown").status() == 404
 
-    _ = upload_to_july(contributor, "A", "2026-01-15", "newer")
+    _ = upload_run(contributor, "A 1 2026-01-15")
     excluded = run_id(analyst, "A", "2015-01-01")
     expect contributor.delete("/runs/{excluded}").status() == 204
     expect analyst.get("/runs/{excluded}").status() == 404
@@ -779,7 +777,7 @@ test "a run that's in use is withdrawn, and can then be corrected" with scenario
     }
 
     outlook = analyst.get("/outlook?{since_2016}")
-    expect outlook.json_at("years") == json.encode(List.filled_by(10, i => 2016 + i))
+    expect outlook.json_at("years") == json.encode(years_from(2016, 2025))
     expect column(outlook, "downloads", "model") == List<Text>.filled(11, "A")
     expect outlook.text_at("models.1.excluded.10.start") == "2026-01-01"
     expect outlook.text_at("models.1.excluded.10.reason") == "missing_hindcasts"
@@ -787,7 +785,7 @@ test "a run that's in use is withdrawn, and can then be corrected" with scenario
     expect not outlook.contains(wrong)
 
     expect_run(analyst, wrong, true, [x])
-    expect analyst.get("/runs/{wrong}/file").body == "B 2020"
+    expect analyst.get("/runs/{wrong}/file").body == "B 1 2020-01-01"
     expect saved_outlook(analyst, x) == x_outlook
     expect analyst.get("/issued/{x}").json_at("withdrawn") == json.encode([wrong])
     for owner in [contributor, admin] { expect_conflict(owner.delete("/runs/{wrong}"), "in_use") }
@@ -795,7 +793,7 @@ test "a run that's in use is withdrawn, and can then be corrected" with scenario
       expect other.delete("/runs/{wrong}").status() == 403
     }
 
-    right = upload_to_july(contributor, "B", "2020-01-01", "corrected")
+    right = upload_run(contributor, "B 1 2020-01-01", "corrected")
     y = issue(analyst, "FMA-2026b")
     (y_outlook, y_ids) = (saved_outlook(analyst, y), download_ids(analyst, y))
     expect right != wrong and y_ids.size == 22 and y_ids.has(right) and not y_ids.has(wrong)
@@ -808,11 +806,11 @@ test "a run that's in use is withdrawn, and can then be corrected" with scenario
 
     // The correction is withdrawn in its turn.
     expect admin.delete("/runs/{right}").status() == 204
-    third = upload_to_july(contributor, "B", "2020-01-01", "third")
+    third = upload_run(contributor, "B 1 2020-01-01", "third")
     expect_run(analyst, right, true, [y])
     expect_run(analyst, third, false, [])
     expect [wrong, right, third].map(id => analyst.get("/runs/{id}/file").body)
-      == ["B 2020", "corrected", "third"]
+      == ["B 1 2020-01-01", "corrected", "third"]
   })
 }
 
@@ -828,7 +826,7 @@ test "an outlook is the same whether a run was withdrawn or deleted" with scenar
     expect contributor.delete("/runs/{run_id(analyst, "A", day)}").status() == 204
     without = analyst.get("/outlook?{query}")
 
-    id = upload_to_july(contributor, "A", day, "rain")
+    id = upload_run(contributor, "A 1 {day}")
     x = issue(analyst, "x", query)
     expect contributor.delete("/runs/{id}").status() == 204
     expect_run(analyst, id, true, [x])
@@ -850,11 +848,8 @@ fn expect_files(client: TestClient, issued_id: Str) {
 // ids, the newest first.
 fn upload_forecasts(admin: TestClient, last_day: Int) -> List<Text> {
   expect set_limit(admin, "A", 1).status() == 201
-  _ = upload_to_july(admin, "A", "2025-01-01", "hindcast")
-  List.filled_by(
-    last_day,
-    i => upload_to_july(admin, "A", "2026-01-{(last_day - i).zero_pad(2)}", "{i}"),
-  )
+  _ = upload_run(admin, "A 1 2025-01-01")
+  List.filled_by(last_day, i => upload_run(admin, "A 1 2026-01-{(last_day - i).zero_pad(2)}"))
 }
 
 const one_year = "first_month=2026-02&last_month=2026-04&min_years=1"
@@ -863,7 +858,7 @@ test "an issue that races with a deletion keeps the run, or doesn't mention it" 
   set_time_limit(120s)
   with_server(() => {
     Team { contributor, analyst, .. } = team_with_runs()
-    newest = upload_to_july(contributor, "A", "2026-01-15", "newest")
+    newest = upload_run(contributor, "A 1 2026-01-15")
     before = analyst.get("/outlook?{since_2016}").body
     keyed = analyst.with_header("idempotency-key", "one key")
     issuer = each(0, 1)
@@ -926,14 +921,14 @@ test "an admin deletes an issued outlook, with the withdrawn runs that only it u
   with_server(() => {
     Team { admin, contributor, analyst } = team_with_runs()
     x = issue(analyst, "FMA-2026")
-    _ = upload_to_july(contributor, "A", "2026-01-15", "newer")
+    _ = upload_run(contributor, "A 1 2026-01-15")
     wrong = run_id(analyst, "B", "2020-01-01")
     expect contributor.delete("/runs/{wrong}").status() == 204
-    _ = upload_to_july(contributor, "B", "2020-01-01", "corrected")
+    _ = upload_run(contributor, "B 1 2020-01-01", "corrected")
     y = issue(analyst, "FMA-2026b")
 
     for member in [analyst, contributor] { expect member.delete("/issued/{x}").status() == 403 }
-    expect count_files_containing("B 2020") == 1
+    expect count_files_containing("B 1 2020-01-01") == 1
     expect admin.delete("/issued/{x}").status() == 204
     expect admin.delete("/issued/{x}").status() == 404
     for path in ["/issued/{x}", "/runs/{wrong}", "/runs/{wrong}/file"] {
@@ -941,7 +936,7 @@ test "an admin deletes an issued outlook, with the withdrawn runs that only it u
     }
 
     wait(1h)
-    expect count_files_containing("B 2020") == 0
+    expect count_files_containing("B 1 2020-01-01") == 0
     expect_run(analyst, run_id(analyst, "A", "2026-01-01"), false, [])
     z = issue(analyst, "FMA-2026")
     expect z != x and issued_ids(analyst) == [z, y]
@@ -1040,7 +1035,7 @@ data Forecasts { newer_a: Text, older_a: Text, b: Text }
 
 fn add_newer_forecast(team: Team) -> Forecasts {
   Forecasts {
-    newer_a: upload_to_july(team.contributor, "A", "2026-01-15", "all zeros"),
+    newer_a: upload_run(team.contributor, "A 1 2026-01-15"),
     older_a: run_id(team.analyst, "A", "2026-01-01"),
     b: run_id(team.analyst, "B", "2026-01-01"),
   }
@@ -1062,8 +1057,7 @@ fn excluded_as(outlook: Reply, reason: Str) -> List<Text> {
 
 fn expect_selection(outlook: Reply, forecasts: List<Text>, first_year: Int) {
   expect of_both(outlook, "forecasts", "id") == forecasts
-  expect outlook.json_at("years")
-    == json.encode(List.filled_by(2026 - first_year, i => first_year + i))
+  expect outlook.json_at("years") == json.encode(years_from(first_year, 2025))
 }
 
 test "the next newest forecast takes the place of one that's left out, in that outlook alone"
@@ -1113,18 +1107,11 @@ test "a model whose forecasts are all left out contributes nothing" with scenari
   })
 }
 
-// Uploads B's runs of version 2, which start on 2 January of 2016 to 2026. Returns their ids.
-fn upload_new_version(client: TestClient) -> List<Text> {
-  List.filled_by(11, i => 2016 + i).map(year => {
-    upload(client, "B 2 {year}-01-02 {year}-01 {year}-07", "rain").text_at("id")
-  })
-}
-
 test "a forecast that's left out doesn't shorten the history" with scenarios {
   with_server(() => {
     team = team_with_runs()
     (ann, Forecasts { newer_a, b, .. }) = (team.analyst, add_newer_forecast(team))
-    new_version = upload_new_version(team.contributor)
+    new_version = upload_yearly(team.contributor, "B 2", "01-02", years_from(2016, 2026))
     expect_selection(ann.get("/outlook?{fma_2026}"), [newer_a, new_version[10]], 2016)
     without = outlook_without(ann, new_version[10])
     expect_selection(without, [newer_a, b], 2015)
@@ -1179,7 +1166,7 @@ test "an issued outlook lists the runs that it left out, and doesn't keep them" 
   with_server(() => {
     team = team_with_runs()
     (ann, Forecasts { newer_a, older_a, b }) = (team.analyst, add_newer_forecast(team))
-    newer_b = upload_new_version(team.contributor)[10]
+    newer_b = upload_yearly(team.contributor, "B 2", "01-02", years_from(2016, 2026))[10]
     summary = try_issue(ann, "FMA-2026", "{fma_2026}&leave_out={newer_a},{newer_b}")
     expect summary.status() == 201 and summary.body.ends_with(`"from_year":1900,"to_year":9999}`)
     (x, outlook) = (summary.text_at("id"), outlook_without(ann, "{newer_b},{newer_a}"))
@@ -1411,7 +1398,7 @@ fn admin_with_short_lists() -> TestClient {
   admin = log_in("boss")
   for model in ["A", "AB"] {
     expect set_limit(admin, model, 1).status() == 201
-    upload_yearly(admin, "{model} 1", "01-01", [2001, 2002, 2003])
+    _ = upload_yearly(admin, "{model} 1", "01-01", [2001, 2002, 2003])
   }
 
   admin
@@ -1523,7 +1510,7 @@ test "a removed member's name is kept, and is free for a new member" with scenar
     expect analyst.get("/members").json_at("removed") == "[]"
     old_id = add_member(admin, "cid", :contributor).text_at("id")
     cid = log_in("cid")
-    run = upload(cid, "B 2 2001-01-01 2001-01 2001-07", "rain").text_at("id")
+    run = upload_run(cid, "B 2 2001-01-01")
     second = issue(cid, "second", "{fma_2026}&min_years=5")
     expect admin.delete("/members/{old_id}").status() == 204
     new_id = add_member(admin, "cid", :contributor).text_at("id")
@@ -1671,9 +1658,9 @@ test "a broken download is resumed, even of a withdrawn run" with scenarios {
 
     _ = issue(analyst, "FMA", fma_2026)
     expect contributor.delete(other).status() == 204
-    _ = upload_to_july(contributor, "A", "2015-01-01", "corrected")
+    _ = upload_run(contributor, "A 1 2015-01-01", "corrected")
     withdrawn = resume(analyst, "{other}/file", "1-")
-    expect withdrawn.status() == 206 and withdrawn.body == " 2015"
+    expect withdrawn.status() == 206 and withdrawn.body == " 1 2015-01-01"
   })
 }
 
@@ -1869,7 +1856,7 @@ fn set_up_team(name: Str) -> Customer {
   contributor = new_member(admin, "{name}-contributor", :contributor)
   expect set_limit(admin, name, 1).status() == 201
   expect set_limit(admin, "{name}-unused", 1).status() == 201
-  upload_yearly(contributor, "{name} v1", "01-05", [2001, 2027])
+  _ = upload_yearly(contributor, "{name} v1", "01-05", [2001, 2027])
   expect analyst.get("{autumn}&min_years=1").status() == 200
   _ = issue(analyst, name, "first_month=2027-02&last_month=2027-04&min_years=1")
   change =

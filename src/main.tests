@@ -293,7 +293,29 @@ test "whatever fails, an acknowledged upload is kept and a retry doesn't save it
   })
 }
 
-const autumn = "/outlook?first_month=2027-02&last_month=2027-04"
+// Each is the query for a season of February to April.
+const fma_2026 = "first_month=2026-02&last_month=2026-04"
+const fma_2027 = "first_month=2027-02&last_month=2027-04"
+
+// `settings` is the rest of the query, as in "min_years=1&from_year=2016".
+fn outlook_query(season: Str, settings: Str) -> Text {
+  if settings.is_empty() { season } else { "{season}&{settings}" }
+}
+
+fn get_outlook(client: TestClient, settings: Str = "", season: Str = fma_2026) -> Reply {
+  client.get("/outlook?{outlook_query(season, settings)}")
+}
+
+fn try_issue(client: TestClient, name: Str, settings: Str = "", season: Str = fma_2026) -> Reply {
+  client.call_with_bytes("POST", "/issued?name={name}&{outlook_query(season, settings)}", "")
+}
+
+// Returns the issued outlook's id.
+fn issue(client: TestClient, name: Str, settings: Str = "", season: Str = fma_2026) -> Text {
+  reply = try_issue(client, name, settings, season)
+  expect reply.status() == 201
+  reply.text_at("id")
+}
 
 test "an analyst names a season, and downloads each of its files once" with scenarios {
   with_server(() => {
@@ -306,7 +328,7 @@ test "an analyst names a season, and downloads each of its files once" with scen
     _ = upload_run(admin, "CFS v3 2027-01-21")
 
     ann = new_member(admin, "ann", :analyst)
-    reply = ann.get("{autumn}&min_years=2")
+    reply = get_outlook(ann, "min_years=2", fma_2027)
     expect reply.json_at("years") == "[2002,2003]"
     expect reply.text_at("models.1.name") == "CFS" and reply.int_at("models.1.forecasts.size") == 2
     expect reply.text_at("models.1.forecasts.0.start") == "2027-01-11"
@@ -338,8 +360,9 @@ test "an analyst names a season, and downloads each of its files once" with scen
     expect reply.json_at("models.1.excluded.2.missing_years") == "[2002,2003]"
 
     expect set_limit(admin, "BAM", 0).status() == 200
-    expect ann.get("{autumn}&min_years=2").json_at("years") == "[2002,2003,2004]"
-    expect ann.get("{autumn}&min_years=1&from_year=2003&to_year=2003").json_at("years") == "[2003]"
+    expect get_outlook(ann, "min_years=2", fma_2027).json_at("years") == "[2002,2003,2004]"
+    expect get_outlook(ann, "min_years=1&from_year=2003&to_year=2003", fma_2027).json_at("years")
+      == "[2003]"
   })
 }
 
@@ -360,13 +383,15 @@ test "of two versions that start on one day, the later upload is the newer" with
       version = "v{i * 7 % 20}"
       _ = upload_run(admin, "CFS {version} 2001-01-05")
       ids.push(upload_run(admin, "CFS {version} 2027-01-05"))
-      expect admin.get("{autumn}&min_years=1").text_at("models.0.forecasts.0.id") == ids[i]
+      expect get_outlook(admin, "min_years=1", fma_2027).text_at("models.0.forecasts.0.id")
+        == ids[i]
     }
 
     // A run that's corrected counts as a new upload.
     expect admin.delete("/runs/{ids[0]}").status() == 204
     _ = upload_run(admin, "CFS v0 2027-01-05")
-    expect admin.get("{autumn}&min_years=1").text_at("models.0.forecasts.0.version") == "v0"
+    expect get_outlook(admin, "min_years=1", fma_2027).text_at("models.0.forecasts.0.version")
+      == "v0"
   })
 }
 
@@ -382,7 +407,7 @@ test "a model's December and January forecasts each get hindcasts of their own m
       "CFS v2 2001-12-21 2002-01 2002-05",
     ].map(labels => upload(admin, labels, labels))
 
-    reply = admin.get("{autumn}&min_years=1")
+    reply = get_outlook(admin, "min_years=1", fma_2027)
     expect reply.json_at("downloads") == "[{uploads[..4].map(run => copy run.body).join(",")}]"
     expect reply.text_at("first_month") == "2027-02" and reply.text_at("last_month") == "2027-04"
     expect reply.json_at("years") == "[2001]"
@@ -405,7 +430,7 @@ test "an outlook that races with a deletion is the one from before it or after i
   with_server(() => {
     admin = admin_with_model()
     _ = upload_yearly(admin, "CFS v2", "01-05", [2001, 2002, 2027])
-    path = "{autumn}&min_years=1"
+    path = "/outlook?{fma_2027}&min_years=1"
     before = admin.get(path)
     replies = simulate(only: [], () => tasks.map_index(3, i => {
       if i == 0 {
@@ -425,9 +450,9 @@ test "an outlook needs ten years unless the analyst says otherwise" with scenari
   with_server(() => {
     admin = admin_with_model()
     _ = upload_yearly(admin, "CFS v2", "01-06", years_from(2018, 2027))
-    expect admin.get(autumn).json_at("downloads") == "[]"
+    expect get_outlook(admin, season: fma_2027).json_at("downloads") == "[]"
     _ = upload_run(admin, "CFS v2 1991-01-06")
-    expect admin.get(autumn).int_at("years.size") == 10
+    expect get_outlook(admin, season: fma_2027).int_at("years.size") == 10
   })
 }
 
@@ -440,34 +465,34 @@ test "a year isn't historical until its season has ended" with scenarios {
     }
 
     // It's 09:00 UTC on 1 March 2027, so that year's February is over, and its March isn't.
-    february = "/outlook?first_month=2028-02&last_month=2028-02"
-    to_march = "/outlook?first_month=2028-02&last_month=2028-03"
-    expect admin.get("{february}&min_years=1").json_at("years") == "[2025,2026,2027]"
-    reply = admin.get("{to_march}&min_years=1&to_year=2027")
+    february = "first_month=2028-02&last_month=2028-02"
+    to_march = "first_month=2028-02&last_month=2028-03"
+    expect get_outlook(admin, "min_years=1", february).json_at("years") == "[2025,2026,2027]"
+    reply = get_outlook(admin, "min_years=1&to_year=2027", to_march)
     expect reply.json_at("years") == "[2025,2026]"
     expect reply.text_at("models.0.excluded.0.reason") == "year_not_used"
-    expect admin.get("{to_march}&min_years=3").text_at("models.0.excluded.3.reason")
+    expect get_outlook(admin, "min_years=3", to_march).text_at("models.0.excluded.3.reason")
       == "too_few_years"
 
     move_clock(-10h)
-    expect admin.get("{february}&min_years=1").json_at("years") == "[2025,2026]"
+    expect get_outlook(admin, "min_years=1", february).json_at("years") == "[2025,2026]"
   })
 }
 
 test "an impossible season or range of years is refused" with scenarios {
   with_server(() => {
     admin = log_in("boss")
-    expect anonymous().get(autumn).status() == 401
-    expect admin.get(autumn).json_at("models") == "[]"
-    for path in [
-      "/outlook?first_month=2027-02",
-      "/outlook?first_month=2027-02&last_month=2027-13",
-      "/outlook?first_month=2027-02&last_month=2027-01",
-      "/outlook?first_month=2027-02&last_month=2028-02",
-      "{autumn}&min_years=0",
-      "{autumn}&from_year=2002&to_year=2001",
+    expect get_outlook(anonymous(), season: fma_2027).status() == 401
+    expect get_outlook(admin, season: fma_2027).json_at("models") == "[]"
+    for query in [
+      "first_month=2027-02",
+      "first_month=2027-02&last_month=2027-13",
+      "first_month=2027-02&last_month=2027-01",
+      "first_month=2027-02&last_month=2028-02",
+      "{fma_2027}&min_years=0",
+      "{fma_2027}&from_year=2002&to_year=2001",
     ] {
-      expect admin.get(path).status() == 400
+      expect admin.get("/outlook?{query}").status() == 400
     }
   })
 }
@@ -485,8 +510,6 @@ fn admin_with_two_models() -> TestClient {
   admin
 }
 
-const autumn_2026 = "/outlook?first_month=2026-02&last_month=2026-04"
-
 fn forecast_starts(outlook: Reply, model: Int) -> List<Text> {
   forecasts = "models.{model}.forecasts"
   List.filled_by(outlook.int_at("{forecasts}.size"), i => outlook.text_at("{forecasts}.{i}.start"))
@@ -500,21 +523,21 @@ fn expect_unknown_name(reply: Reply, name: Str) {
 test "one forecast shortens every model's history, unless min_years prevents it" with scenarios {
   with_server(() => {
     admin = admin_with_two_models()
-    short = admin.get(autumn_2026)
+    short = get_outlook(admin)
     expect short.status() == 200
     expect short.json_at("years") == json.encode(years_from(2011, 2020))
     expect forecast_starts(short, 0) == ["2026-01-01", "2025-12-01"]
     expect forecast_starts(short, 1) == ["2026-01-01"]
-    expect admin.get("{autumn_2026}&").body == short.body
+    expect admin.get("/outlook?{fma_2026}&").body == short.body
 
-    long = admin.get("{autumn_2026}&min_years=30")
+    long = get_outlook(admin, "min_years=30")
     expect long.status() == 200
     expect long.json_at("years") == json.encode(years_from(1991, 2020))
     for model in 0..2 { expect forecast_starts(long, model) == ["2026-01-01"] }
     expect long.text_at("models.0.excluded.10.start") == "2025-12-01"
     expect long.text_at("models.0.excluded.10.reason") == "missing_hindcasts"
-    expect admin.get("{autumn_2026}&min%5Fyears=30").body == long.body
-    expect admin.get("{autumn_2026}&&min_years=30&&").body == long.body
+    expect get_outlook(admin, "min%5Fyears=30").body == long.body
+    expect admin.get("/outlook?{fma_2026}&&min_years=30&&").body == long.body
   })
 }
 
@@ -534,17 +557,17 @@ test "an outlook is refused if its query has a name that it doesn't take" with s
       ("?min_years=30", "?min_years"),
       ("min%_years=30", "min%_years"),
     ] {
-      expect_unknown_name(admin.get("{autumn_2026}&{extra}"), name)
+      expect_unknown_name(get_outlook(admin, "{extra}"), name)
     }
 
     expect_unknown_name(admin.get("/outlook?frist_month=2026-02&last_month=2026-04"), "frist_month")
     for extra in ["=30", "min_years%FF=30"] {
-      expect admin.get("{autumn_2026}&{extra}").text_at("error") == "unknown_name"
+      expect get_outlook(admin, "{extra}").text_at("error") == "unknown_name"
     }
 
-    expect admin.get("{autumn_2026}&min_year=30").body
+    expect get_outlook(admin, "min_year=30").body
       == admin.put("/models/A", `{"run_limit":2,"min_year":30}`).body
-    expect anonymous().get("{autumn_2026}&min_year=30").status() == 401
+    expect get_outlook(anonymous(), "min_year=30").status() == 401
   })
 }
 
@@ -605,19 +628,6 @@ fn team_with_runs() -> Team {
   Team { admin, contributor: bo, analyst: ann }
 }
 
-const since_2016 = "first_month=2026-02&last_month=2026-04&from_year=2016"
-
-fn try_issue(client: TestClient, name: Str, query: Str = since_2016) -> Reply {
-  client.call_with_bytes("POST", "/issued?name={name}&{query}", "")
-}
-
-// Returns the issued outlook's id.
-fn issue(client: TestClient, name: Str, query: Str = since_2016) -> Text {
-  reply = try_issue(client, name, query)
-  expect reply.status() == 201
-  reply.text_at("id")
-}
-
 // Returns one field of each item in a reply's list.
 fn column(reply: Reply, list: Str, field: Str) -> List<Text> {
   List.filled_by(reply.int_at("{list}.size"), i => reply.text_at("{list}.{i}.{field}"))
@@ -633,7 +643,7 @@ test "any member issues an outlook, and the latest is listed first" with scenari
   with_server(() => {
     Team { admin, contributor, analyst } = team_with_runs()
     expect analyst.get("/issued").body == `{"issued":[]}`
-    first = try_issue(analyst, "FMA-2026")
+    first = try_issue(analyst, "FMA-2026", "from_year=2016")
     members = admin.get("/members")
     ann_at = column(members, "members", "name").find("ann") else panic("Ann is a member")
     expect first.status() == 201 and first.text_at("issued_at").starts_with("2027-03-01T09:0")
@@ -655,7 +665,8 @@ test "any member issues an outlook, and the latest is listed first" with scenari
     second = try_issue(
       contributor,
       "fma-2026",
-      "first_month=2026-03&last_month=2026-05&min_years=3&to_year=2020",
+      "min_years=3&to_year=2020",
+      season: "first_month=2026-03&last_month=2026-05",
     )
     expect second.int_at("min_years") == 3
     expect second.int_at("from_year") == 1900 and second.int_at("to_year") == 2020
@@ -666,15 +677,16 @@ test "any member issues an outlook, and the latest is listed first" with scenari
 test "an outlook that can't be issued is refused, and nothing is saved" with scenarios {
   with_server(() => {
     ann = team_with_runs().analyst
-    x = issue(ann, "FMA-2026")
-    expect_conflict(try_issue(ann, "FMA-2026"), "duplicate_name")
-    expect_conflict(try_issue(ann, "x", "{since_2016}&min_years=11"), "empty_outlook")
+    x = issue(ann, "FMA-2026", "from_year=2016")
+    expect_conflict(try_issue(ann, "FMA-2026", "from_year=2016"), "duplicate_name")
+    expect_conflict(try_issue(ann, "x", "from_year=2016&min_years=11"), "empty_outlook")
     for name in ["min_year", "outlook", "Name"] {
-      expect_unknown_name(try_issue(ann, "x", "{since_2016}&{name}=3"), name)
+      expect_unknown_name(try_issue(ann, "x", "from_year=2016&{name}=3"), name)
     }
 
-    unnamed = ann.call_with_bytes("POST", "/issued?{since_2016}", "")
-    for reply in [unnamed] + ["", "-a", "a%20b", "a".repeat(65)].map(bad => try_issue(ann, bad)) {
+    unnamed = ann.call_with_bytes("POST", "/issued?{fma_2026}&from_year=2016", "")
+    for reply in [unnamed]
+        + ["", "-a", "a%20b", "a".repeat(65)].map(bad => try_issue(ann, bad, "from_year=2016")) {
       expect reply.status() == 400 and reply.text_at("field") == "name"
     }
 
@@ -682,15 +694,15 @@ test "an outlook that can't be issued is refused, and nothing is saved" with sce
       "first_month=2026-02",
       "first_month=2026-02&last_month=2026-13",
       "first_month=2026-02&last_month=2027-02",
-      "{since_2016}&min_years=0",
-      "{since_2016}&to_year=2015",
-      "{since_2016}&to_year=10000",
+      "{fma_2026}&from_year=2016&min_years=0",
+      "{fma_2026}&from_year=2016&to_year=2015",
+      "{fma_2026}&from_year=2016&to_year=10000",
     ] {
-      reply = try_issue(ann, "x", query)
+      reply = try_issue(ann, "x", season: query)
       expect reply.status() == 400 and reply.body == ann.get("/outlook?{query}").body
     }
 
-    expect try_issue(anonymous(), "x").status() == 401
+    expect try_issue(anonymous(), "x", "from_year=2016").status() == 401
     expect anonymous().get("/issued?name=x").status() == 401
     expect_unknown_name(ann.get("/issued?name=x"), "name")
     expect issued_ids(ann) == [x]
@@ -701,12 +713,13 @@ test "a repeated issue gets the first reply, even if the outlook is now empty" w
   with_server(() => {
     Team { admin, analyst, .. } = team_with_runs()
     keyed = analyst.with_header("idempotency-key", "one key")
-    first = try_issue(keyed, "FMA-2026")
-    expect first.status() == 201 and try_issue(keyed, "FMA-2026").body == first.body
+    first = try_issue(keyed, "FMA-2026", "from_year=2016")
+    expect first.status() == 201
+      and try_issue(keyed, "FMA-2026", "from_year=2016").body == first.body
     for model in ["A", "B"] { expect set_limit(admin, model, 0).status() == 200 }
-    repeat = try_issue(keyed, "FMA-2026")
+    repeat = try_issue(keyed, "FMA-2026", "from_year=2016")
     expect repeat.status() == 201 and repeat.body == first.body
-    expect_conflict(try_issue(keyed, "other"), "key_reused")
+    expect_conflict(try_issue(keyed, "other", "from_year=2016"), "key_reused")
     expect issued_ids(analyst) == [first.text_at("id")]
   })
 }
@@ -726,9 +739,9 @@ test "an issued outlook stays as it was, whatever happens to runs, limits and me
     with scenarios {
   with_server(() => {
     Team { admin, contributor, analyst } = team_with_runs()
-    summary = try_issue(analyst, "FMA-2026")
+    summary = try_issue(analyst, "FMA-2026", "from_year=2016")
     path = "/issued/{summary.text_at("id")}"
-    outlook = analyst.get("/outlook?{since_2016}")
+    outlook = get_outlook(analyst, "from_year=2016")
     issued = analyst.get(path)
     expect issued.status() == 200
       and issued.header("content-type") == outlook.header("content-type")
@@ -748,7 +761,7 @@ test "an issued outlook stays as it was, whatever happens to runs, limits and me
     excluded = run_id(analyst, "A", "2015-01-01")
     expect contributor.delete("/runs/{excluded}").status() == 204
     expect analyst.get("/runs/{excluded}").status() == 404
-    expect forecast_starts(analyst.get("/outlook?{since_2016}"), 0) == ["2026-01-15"]
+    expect forecast_starts(get_outlook(analyst, "from_year=2016"), 0) == ["2026-01-15"]
     expect analyst.get(path).body == issued.body
 
     expect set_limit(admin, "B", 0).status() == 200
@@ -769,14 +782,14 @@ fn expect_run(client: TestClient, id: Str, is_withdrawn: Bool, issued_in: List<T
 test "a run that's in use is withdrawn, and can then be corrected" with scenarios {
   with_server(() => {
     Team { admin, contributor, analyst } = team_with_runs()
-    x = issue(analyst, "FMA-2026")
+    x = issue(analyst, "FMA-2026", "from_year=2016")
     (x_outlook, wrong) = (saved_outlook(analyst, x), run_id(analyst, "B", "2020-01-01"))
     expect contributor.delete("/runs/{wrong}").status() == 204
     for (path, count) in [("/runs", 23), ("/runs?model=B", 11)] {
       expect analyst.get(path).int_at("runs.size") == count
     }
 
-    outlook = analyst.get("/outlook?{since_2016}")
+    outlook = get_outlook(analyst, "from_year=2016")
     expect outlook.json_at("years") == json.encode(years_from(2016, 2025))
     expect column(outlook, "downloads", "model") == List<Text>.filled(11, "A")
     expect outlook.text_at("models.1.excluded.10.start") == "2026-01-01"
@@ -794,7 +807,7 @@ test "a run that's in use is withdrawn, and can then be corrected" with scenario
     }
 
     right = upload_run(contributor, "B 1 2020-01-01", "corrected")
-    y = issue(analyst, "FMA-2026b")
+    y = issue(analyst, "FMA-2026b", "from_year=2016")
     (y_outlook, y_ids) = (saved_outlook(analyst, y), download_ids(analyst, y))
     expect right != wrong and y_ids.size == 22 and y_ids.has(right) and not y_ids.has(wrong)
 
@@ -821,17 +834,17 @@ fn download_ids(client: TestClient, issued_id: Str) -> List<Text> {
 test "an outlook is the same whether a run was withdrawn or deleted" with scenarios {
   with_server(() => {
     Team { contributor, analyst, .. } = team_with_runs()
-    query = "{since_2016}&min_years=3"
+    settings = "from_year=2016&min_years=3"
     day = each("2026-01-01", "2020-01-01")
     expect contributor.delete("/runs/{run_id(analyst, "A", day)}").status() == 204
-    without = analyst.get("/outlook?{query}")
+    without = get_outlook(analyst, settings)
 
     id = upload_run(contributor, "A 1 {day}")
-    x = issue(analyst, "x", query)
+    x = issue(analyst, "x", settings)
     expect contributor.delete("/runs/{id}").status() == 204
     expect_run(analyst, id, true, [x])
-    expect analyst.get("/outlook?{query}").body == without.body
-    expect saved_outlook(analyst, issue(analyst, "y", query)) == without.body
+    expect get_outlook(analyst, settings).body == without.body
+    expect saved_outlook(analyst, issue(analyst, "y", settings)) == without.body
   })
 }
 
@@ -852,28 +865,30 @@ fn upload_forecasts(admin: TestClient, last_day: Int) -> List<Text> {
   List.filled_by(last_day, i => upload_run(admin, "A 1 2026-01-{(last_day - i).zero_pad(2)}"))
 }
 
-const one_year = "first_month=2026-02&last_month=2026-04&min_years=1"
-
 test "an issue that races with a deletion keeps the run, or doesn't mention it" with scenarios {
   set_time_limit(120s)
   with_server(() => {
     Team { contributor, analyst, .. } = team_with_runs()
     newest = upload_run(contributor, "A 1 2026-01-15")
-    before = analyst.get("/outlook?{since_2016}").body
+    before = get_outlook(analyst, "from_year=2016").body
     keyed = analyst.with_header("idempotency-key", "one key")
     issuer = each(0, 1)
     replies = simulate(only: [], () => tasks.map_index(2, i => {
-      if i == issuer { try_issue(keyed, "race") } else { contributor.delete("/runs/{newest}") }
+      if i == issuer {
+        try_issue(keyed, "race", "from_year=2016")
+      } else {
+        contributor.delete("/runs/{newest}")
+      }
     }))
 
     expect replies[issuer].status() == 201 and replies[1 - issuer].status() == 204
-    expect try_issue(keyed, "race").body == replies[issuer].body
+    expect try_issue(keyed, "race", "from_year=2016").body == replies[issuer].body
     id = replies[issuer].text_at("id")
     expect_files(analyst, id)
     if saved_outlook(analyst, id) == before {
       expect_run(analyst, newest, true, [id])
     } else {
-      expect saved_outlook(analyst, id) == analyst.get("/outlook?{since_2016}").body
+      expect saved_outlook(analyst, id) == get_outlook(analyst, "from_year=2016").body
       expect analyst.get("/runs/{newest}").status() == 404
     }
   })
@@ -886,7 +901,7 @@ test "two issues get through while the newest forecasts are deleted, one after a
     admin = log_in("boss")
     forecasts = upload_forecasts(admin, 6)
     _ = simulate(only: [], () => tasks.map_index(3, i => {
-      if i > 0 { return issue(admin, "x{i}", one_year).size }
+      if i > 0 { return issue(admin, "x{i}", "min_years=1").size }
       for id in forecasts[..5] { expect admin.delete("/runs/{id}").status() == 204 }
       0
     }))
@@ -909,7 +924,8 @@ test "of two issues with one name at once, one is told that it exists" with scen
   with_server(() => {
     admin = log_in("boss")
     _ = upload_forecasts(admin, 1)
-    replies = simulate(only: [], () => tasks.map_index(2, _ => try_issue(admin, "x", one_year)))
+    replies =
+      simulate(only: [], () => tasks.map_index(2, _ => try_issue(admin, "x", "min_years=1")))
     winner = replies.find_where(reply => reply.status() == 201) else panic("neither was saved")
     expect_conflict(replies[1 - winner], "duplicate_name")
     expect issued_ids(admin) == [replies[winner].text_at("id")]
@@ -920,12 +936,12 @@ test "an admin deletes an issued outlook, with the withdrawn runs that only it u
     with scenarios {
   with_server(() => {
     Team { admin, contributor, analyst } = team_with_runs()
-    x = issue(analyst, "FMA-2026")
+    x = issue(analyst, "FMA-2026", "from_year=2016")
     _ = upload_run(contributor, "A 1 2026-01-15")
     wrong = run_id(analyst, "B", "2020-01-01")
     expect contributor.delete("/runs/{wrong}").status() == 204
     _ = upload_run(contributor, "B 1 2020-01-01", "corrected")
-    y = issue(analyst, "FMA-2026b")
+    y = issue(analyst, "FMA-2026b", "from_year=2016")
 
     for member in [analyst, contributor] { expect member.delete("/issued/{x}").status() == 403 }
     expect count_files_containing("B 1 2020-01-01") == 1
@@ -938,7 +954,7 @@ test "an admin deletes an issued outlook, with the withdrawn runs that only it u
     wait(1h)
     expect count_files_containing("B 1 2020-01-01") == 0
     expect_run(analyst, run_id(analyst, "A", "2026-01-01"), false, [])
-    z = issue(analyst, "FMA-2026")
+    z = issue(analyst, "FMA-2026", "from_year=2016")
     expect z != x and issued_ids(analyst) == [z, y]
 
     runs_of_b = column(analyst.get("/runs?model=B"), "runs", "id")
@@ -968,10 +984,10 @@ test "when a run and its issued outlook are deleted as another is issued, nothin
   with_server(() => {
     admin = log_in("boss")
     newest = upload_forecasts(admin, 2)[0]
-    x = issue(admin, "x", one_year)
+    x = issue(admin, "x", "min_years=1")
     first = each(0..3)
     statuses = simulate(only: [], () => tasks.map_index(3, i => match (first + i) % 3 {
-      0 => try_issue(admin, "y", one_year).status()
+      0 => try_issue(admin, "y", "min_years=1").status()
       1 => admin.delete("/runs/{newest}").status()
       else => admin.delete("/issued/{x}").status()
     }))
@@ -994,14 +1010,14 @@ test "whatever fails, an issued outlook keeps its files, and a withdrawn run has
   with_server(() => {
     admin = log_in("boss")
     newest = upload_forecasts(admin, 2)[0]
-    outlook = admin.get("/outlook?{one_year}")
+    outlook = get_outlook(admin, "min_years=1")
     hindcast = outlook.text_at("downloads.1.id")
-    x = issue(admin, "x", one_year)
+    x = issue(admin, "x", "min_years=1")
     keyed = admin.with_header("idempotency-key", "one key")
     (withdrawal, issuing, deletion) = simulate(
       () => (
         admin.delete("/runs/{newest}"),
-        try_issue(keyed, "y", one_year),
+        try_issue(keyed, "y", "min_years=1"),
         admin.delete("/issued/{x}"),
       )
     )
@@ -1022,13 +1038,11 @@ test "whatever fails, an issued outlook keeps its files, and a withdrawn run has
       expect admin.get("/runs/{newest}").status() == 404
     }
 
-    retry = try_issue(keyed, "y", one_year)
+    retry = try_issue(keyed, "y", "min_years=1")
     expect retry.status() == 201
       and issued_ids(admin).filter(id => id != x) == [retry.text_at("id")]
   })
 }
-
-const fma_2026 = "first_month=2026-02&last_month=2026-04"
 
 // The ids of A's forecasts of 15 and 1 January 2026, and of B's of 1 January.
 data Forecasts { newer_a: Text, older_a: Text, b: Text }
@@ -1041,9 +1055,7 @@ fn add_newer_forecast(team: Team) -> Forecasts {
   }
 }
 
-fn outlook_without(client: TestClient, ids: Str) -> Reply {
-  client.get("/outlook?{fma_2026}&leave_out={ids}")
-}
+fn outlook_without(client: TestClient, ids: Str) -> Reply { get_outlook(client, "leave_out={ids}") }
 
 // Returns one field of each of A's and B's `forecasts`, or of their `excluded`.
 fn of_both(outlook: Reply, list: Str, field: Str) -> List<Text> {
@@ -1075,7 +1087,7 @@ test "the next newest forecast takes the place of one that's left out, in that o
       expect outlook_without(ann, "{newer_a}{comma}{newer_a}").body == without.body
     }
 
-    usual = ann.get("/outlook?{fma_2026}")
+    usual = get_outlook(ann)
     expect_selection(usual, [newer_a, b], 2015)
     expect excluded_as(usual, "over_limit") == [older_a]
     expect outlook_without(ann, "").body == usual.body
@@ -1103,7 +1115,7 @@ test "a model whose forecasts are all left out contributes nothing" with scenari
     expect empty.json_at("years") == "[]" and empty.json_at("downloads") == "[]"
     expect excluded_as(empty, "left_out") == [older_a, newer_a, b]
     expect excluded_as(empty, "no_forecast").size == 22
-    expect_conflict(try_issue(ann, "x", "{fma_2026}&leave_out={all_three}"), "empty_outlook")
+    expect_conflict(try_issue(ann, "x", "leave_out={all_three}"), "empty_outlook")
   })
 }
 
@@ -1112,7 +1124,7 @@ test "a forecast that's left out doesn't shorten the history" with scenarios {
     team = team_with_runs()
     (ann, Forecasts { newer_a, b, .. }) = (team.analyst, add_newer_forecast(team))
     new_version = upload_yearly(team.contributor, "B 2", "01-02", years_from(2016, 2026))
-    expect_selection(ann.get("/outlook?{fma_2026}"), [newer_a, new_version[10]], 2016)
+    expect_selection(get_outlook(ann), [newer_a, new_version[10]], 2016)
     without = outlook_without(ann, new_version[10])
     expect_selection(without, [newer_a, b], 2015)
     expect excluded_as(without, "other_version") == new_version[..10]
@@ -1123,7 +1135,7 @@ fn expect_bad_leave_out(client: TestClient, ids: Str, code: Str) {
   reply = outlook_without(client, ids)
   expect reply.status() == 400
   expect reply.text_at("error") == code and reply.text_at("field") == "leave_out"
-  issuing = try_issue(client, "x", "{fma_2026}&leave_out={ids}")
+  issuing = try_issue(client, "x", "leave_out={ids}")
   expect issuing.status() == 400 and issuing.body == reply.body
 }
 
@@ -1157,7 +1169,7 @@ test "leave_out is refused unless it has at most 100 pieces, and each is a run's
     expect_bad_leave_out(ann, "{id}&leave_out=", "bad_request")
     expect issued_ids(ann).is_empty()
     expect outlook_without(anonymous(), "nope").status() == 401
-    expect try_issue(anonymous(), "x", "{fma_2026}&leave_out=nope").status() == 401
+    expect try_issue(anonymous(), "x", "leave_out=nope").status() == 401
     expect_unknown_name(ann.get("/runs?leave_out={id}"), "leave_out")
   })
 }
@@ -1167,7 +1179,7 @@ test "an issued outlook lists the runs that it left out, and doesn't keep them" 
     team = team_with_runs()
     (ann, Forecasts { newer_a, older_a, b }) = (team.analyst, add_newer_forecast(team))
     newer_b = upload_yearly(team.contributor, "B 2", "01-02", years_from(2016, 2026))[10]
-    summary = try_issue(ann, "FMA-2026", "{fma_2026}&leave_out={newer_a},{newer_b}")
+    summary = try_issue(ann, "FMA-2026", "leave_out={newer_a},{newer_b}")
     expect summary.status() == 201 and summary.body.ends_with(`"from_year":1900,"to_year":9999}`)
     (x, outlook) = (summary.text_at("id"), outlook_without(ann, "{newer_b},{newer_a}"))
     expect_selection(outlook, [older_a, b], 2015)
@@ -1209,19 +1221,18 @@ test "a run that's deleted or withdrawn can't be left out, but a repeat gets its
     team = team_with_runs()
     (ann, doubtful) = (team.analyst, add_newer_forecast(team).newer_a)
     is_withdrawn = each(false, true)
-    if is_withdrawn { _ = issue(ann, "earlier") }
-    (keyed, query) =
-      (ann.with_header("idempotency-key", "one key"), "{fma_2026}&leave_out={doubtful}")
-    first = try_issue(keyed, "x", query)
+    if is_withdrawn { _ = issue(ann, "earlier", "from_year=2016") }
+    keyed = ann.with_header("idempotency-key", "one key")
+    first = try_issue(keyed, "x", "leave_out={doubtful}")
     expect first.status() == 201
     expect team.contributor.delete("/runs/{doubtful}").status() == 204
     expect ann.get("/runs/{doubtful}").status() == if is_withdrawn { 200 } else { 404 }
 
     // This issues under the name that's taken, so it also shows that the 400 comes before a 409.
     expect_bad_leave_out(ann, doubtful, "unknown_run")
-    repeat = try_issue(keyed, "x", query)
+    repeat = try_issue(keyed, "x", "leave_out={doubtful}")
     expect repeat.status() == 201 and repeat.body == first.body
-    expect_conflict(try_issue(keyed, "x", fma_2026), "key_reused")
+    expect_conflict(try_issue(keyed, "x"), "key_reused")
   })
 }
 
@@ -1231,20 +1242,16 @@ test "members who leave out different runs at once each get their own outlook" w
     admin = log_in("boss")
     [newest, second, third] = upload_forecasts(admin, 3) else panic("there are three")
     clients = [new_member(admin, "ann", :analyst), new_member(admin, "bo", :analyst), admin]
-    queries = [newest, "{newest},{second}", ""].map(ids => "{one_year}&leave_out={ids}")
+    settings = [newest, "{newest},{second}", ""].map(ids => "min_years=1&leave_out={ids}")
     runs = admin.get("/runs")
     replies = simulate(only: [], () => tasks.map_index(4, i => {
-      if i < 3 {
-        clients[i].get("/outlook?{queries[i]}")
-      } else {
-        try_issue(admin, "x", queries[0])
-      }
+      if i < 3 { get_outlook(clients[i], settings[i]) } else { try_issue(admin, "x", settings[0]) }
     }))
 
     expect replies[..3].map(reply => reply.text_at("downloads.0.id")) == [second, third, newest]
     expect saved_outlook(admin, replies[3].text_at("id")) == replies[0].body
     expect admin.get("/runs").body == runs.body
-    expect admin.get("/outlook?{one_year}").body == replies[2].body
+    expect get_outlook(admin, "min_years=1").body == replies[2].body
   })
 }
 
@@ -1257,7 +1264,7 @@ test "an issue that races with deletions still leaves its run out, or is refused
     (deleted, issuer) = (each(doubtful, second), each(0, 1))
     replies = simulate(only: [], () => tasks.map_index(2, i => {
       if i != issuer { return admin.delete("/runs/{deleted}") }
-      try_issue(admin, "x", "{one_year}&leave_out={doubtful}")
+      try_issue(admin, "x", "min_years=1&leave_out={doubtful}")
     }))
 
     expect replies[1 - issuer].status() == 204
@@ -1301,7 +1308,7 @@ test "settings in a body are refused, and nothing is issued" with scenarios {
     }
 
     // This one has `content-length: 0`. The refusals didn't use up its idempotency key.
-    downloads = download_ids(ann, issue(ann, "FMA", "{fma_2026}&leave_out={doubtful}"))
+    downloads = download_ids(ann, issue(ann, "FMA", "leave_out={doubtful}"))
     expect downloads.size == 24 and not downloads.has(doubtful)
     expect_unexpected_body(ann.post("{path}&leave_out={doubtful}", "\{}"))
   })
@@ -1364,7 +1371,7 @@ test "from has to be a next of the same list, which outlasts its runs and a rest
   with_server(() => {
     team = team_with_runs()
     (ann, doubtful) = (team.analyst, add_newer_forecast(team).newer_a)
-    _ = issue(ann, "FMA", "{fma_2026}&leave_out={doubtful}")
+    _ = issue(ann, "FMA", "leave_out={doubtful}")
     first = ann.get("/runs?limit=5")
     expect_runs_of_a(first, 2015, 5)
     expect ann.get("/runs?limit=5&from=").body == first.body
@@ -1511,7 +1518,7 @@ test "a removed member's name is kept, and is free for a new member" with scenar
     old_id = add_member(admin, "cid", :contributor).text_at("id")
     cid = log_in("cid")
     run = upload_run(cid, "B 2 2001-01-01")
-    second = issue(cid, "second", "{fma_2026}&min_years=5")
+    second = issue(cid, "second", "min_years=5")
     expect admin.delete("/members/{old_id}").status() == 204
     new_id = add_member(admin, "cid", :contributor).text_at("id")
 
@@ -1564,7 +1571,7 @@ test "whoever comes and goes, each run and issued outlook has its member's name"
 
           client = log_in(person.name)
           run = upload(client, "A v{i} 2001-01-01 2001-01 2001-07", "rain")
-          summary = try_issue(client, "x{i}", one_year)
+          summary = try_issue(client, "x{i}", "min_years=1")
           for id in [run.text_at("contributor"), summary.text_at("issued_by")] {
             expect everyone.has("{id} {person.name}")
           }
@@ -1656,7 +1663,7 @@ test "a broken download is resumed, even of a withdrawn run" with scenarios {
     whole = get_range(analyst.with_header("if-range", other_tag), file, "1000000-")
     expect whole.status() == 200 and whole.bytes() == contents
 
-    _ = issue(analyst, "FMA", fma_2026)
+    _ = issue(analyst, "FMA")
     expect contributor.delete(other).status() == 204
     _ = upload_run(contributor, "A 1 2015-01-01", "corrected")
     withdrawn = resume(analyst, "{other}/file", "1-")
@@ -1786,19 +1793,18 @@ test "an outlook that has waited a minute for its turn gets 429, and later ones 
     with scenarios {
   with_altered_server(Alterations { has_slow_routes: true }, () => {
     admin = admin_with_two_models().with_timeout(2m)
-    alone = admin.get(autumn_2026)
+    alone = get_outlook(admin)
 
     // Both turns are taken for 70 s, so one outlook would have to wait for 62 s, and one for 58.
-    calls = [(0s, "/slow"), (0s, "/slow"), (8s, autumn_2026), (12s, autumn_2026)]
-    replies = tasks.map_index(calls.size, i => {
-      wait(calls[i].0)
-      admin.get(calls[i].1)
+    replies = tasks.map_index(4, i => {
+      wait([0s, 0s, 8s, 12s][i])
+      if i < 2 { admin.get("/slow") } else { get_outlook(admin) }
     })
 
     expect replies.map(reply => reply.status()) == [204, 204, 429, 200]
     expect replies[2].text_at("error") == "busy"
     expect replies[3].body == alone.body
-    expect admin.get(autumn_2026).body == alone.body
+    expect get_outlook(admin).body == alone.body
   })
 }
 
@@ -1808,7 +1814,7 @@ test "an issue waits for its turn as an outlook does, and gets 429 after a minut
     _ = upload_forecasts(admin, 1)
     replies = tasks.map_index(4, i => {
       wait([0s, 0s, 8s, 12s][i])
-      if i < 2 { admin.get("/slow") } else { try_issue(admin, "x{i}", one_year) }
+      if i < 2 { admin.get("/slow") } else { try_issue(admin, "x{i}", "min_years=1") }
     })
 
     expect replies.map(reply => reply.status()) == [204, 204, 429, 201]
@@ -1841,7 +1847,7 @@ test "a withdrawn run takes up its contributor's space until its issued outlook 
     _ = upload_forecasts(admin, 1)
     (labels, large) = ("A 1 2026-01-15 2026-01 2026-07", "x".repeat(600))
     run = upload(admin, labels, large).text_at("id")
-    x = issue(admin, "x", one_year)
+    x = issue(admin, "x", "min_years=1")
     expect admin.delete("/runs/{run}").status() == 204
     expect upload(admin, labels, large).text_at("error") == "over_quota"
     expect admin.delete("/issued/{x}").status() == 204
@@ -1857,8 +1863,8 @@ fn set_up_team(name: Str) -> Customer {
   expect set_limit(admin, name, 1).status() == 201
   expect set_limit(admin, "{name}-unused", 1).status() == 201
   _ = upload_yearly(contributor, "{name} v1", "01-05", [2001, 2027])
-  expect analyst.get("{autumn}&min_years=1").status() == 200
-  _ = issue(analyst, name, "first_month=2027-02&last_month=2027-04&min_years=1")
+  expect get_outlook(analyst, "min_years=1", fma_2027).status() == 200
+  _ = issue(analyst, name, "min_years=1", fma_2027)
   change =
     json.object().put("old_password", "{name}-spare password").put("new_password", "only mine now")
   expect new_member(admin, "{name}-spare", :analyst).put("/me/password", change.finish()).status()

@@ -74,6 +74,16 @@ fn admin_with_model() -> TestClient {
   admin
 }
 
+// Returns one field of each item in a reply's list.
+fn column(reply: Reply, list: Str, field: Str) -> List<Text> {
+  List.filled_by(reply.int_at("{list}.size"), i => reply.text_at("{list}.{i}.{field}"))
+}
+
+fn expect_refusal(reply: Reply, status: Int, code: Str, field: Str? = none) {
+  expect reply.status() == status and reply.text_at("error") == code
+  if field is some(name) { expect reply.text_at("field") == name }
+}
+
 const january_run = "CFS v2 2027-01-05 2027-01 2027-09"
 
 test "an admin registers a model, which survives a crash" with scenarios {
@@ -177,13 +187,12 @@ test "an upload with impossible labels or no contents is refused" with scenarios
       ("CFS v2 2027-01-05 2027-09 2027-08", 400, "months_reversed"),
       ("CFS v2 2027-01-05 2026-12 2027-09", 400, "months_before_start"),
     ] {
-      reply = upload(admin, labels, "rain")
-      expect reply.status() == status and reply.text_at("error") == code
+      expect_refusal(upload(admin, labels, "rain"), status, code)
     }
 
     expect upload(admin, "CFS v2 2027-02-29 2027-03 2027-09", "rain").status() == 400
     expect upload(admin, "CFS .. 2027-01-05 2027-01 2027-09", "rain").status() == 400
-    expect upload(admin, january_run, "").text_at("error") == "empty_file"
+    expect_refusal(upload(admin, january_run, ""), 400, "empty_file")
 
     // These are just inside the limits. It's 1 March, and after 10:00 UTC it's the 2nd somewhere.
     expect upload(admin, "CFS v2 1900-01-01 1900-01 1900-01", "rain").status() == 201
@@ -200,7 +209,7 @@ test "when two contributors upload the same run at once, one is told that it exi
     replies =
       simulate(only: [], () => tasks.map_index(2, i => upload(clients[i], january_run, "file {i}")))
     winner = replies.find_where(reply => reply.status() == 201) else panic("neither was saved")
-    expect replies[1 - winner].text_at("error") == "duplicate_run"
+    expect_refusal(replies[1 - winner], 409, "duplicate_run")
     expect admin.get(replies[winner].text_at("download")).body == "file {winner}"
   })
 }
@@ -244,7 +253,7 @@ test "a run outlasts its contributor, and only they or an admin can delete it" w
     expect bo.get(wrong.text_at("download")).status() == 404
     expect bo.get(right.text_at("download")).body == "right"
 
-    expect admin.delete("/models/CFS").text_at("error") == "has_runs"
+    expect_refusal(admin.delete("/models/CFS"), 409, "has_runs")
     expect admin.delete("/runs/{right.text_at("id")}").status() == 204
     expect bo.delete("/models/CFS").status() == 403
     expect admin.delete("/models/CFS").status() == 204
@@ -317,6 +326,14 @@ fn issue(client: TestClient, name: Str, settings: Str = "", season: Str = fma_20
   reply.text_at("id")
 }
 
+// Returns the reply of GET /outlook, and expects POST /issued to get the same one.
+fn refusal_of_both(client: TestClient, settings: Str = "", season: Str = fma_2026) -> Reply {
+  (outlook, issuing) =
+    (get_outlook(client, settings, season), try_issue(client, "x", settings, season))
+  expect issuing.status() == outlook.status() and issuing.body == outlook.body
+  outlook
+}
+
 test "an analyst names a season, and downloads each of its files once" with scenarios {
   with_server(() => {
     admin = admin_with_model()
@@ -337,10 +354,7 @@ test "an analyst names a season, and downloads each of its files once" with scen
     expect ann.get("/runs/{reply.text_at("models.1.forecasts.0.hindcasts.1.id")}/file").body
       == "CFS v2 2003-01-06"
 
-    files = List.filled_by(
-      reply.int_at("downloads.size"),
-      i => ann.get(reply.text_at("downloads.{i}.download")).body,
-    )
+    files = column(reply, "downloads", "download").map(path => ann.get(path).body)
     expect files == [
       "BAM 1.2 2027-01-01",
       "BAM 1.2 2002-01-01",
@@ -351,13 +365,10 @@ test "an analyst names a season, and downloads each of its files once" with scen
       "CFS v2 2027-01-06",
     ]
 
-    excluded = List.filled_by(reply.int_at("models.1.excluded.size"), i => {
-      "{reply.text_at("models.1.excluded.{i}.start")} {reply.text_at("models.1.excluded.{i}.reason")}"
-    })
-
-    expect excluded
-      == ["2004-01-06 year_not_used", "2027-01-01 over_limit", "2027-01-21 missing_hindcasts"]
-    expect reply.json_at("models.1.excluded.2.missing_years") == "[2002,2003]"
+    excluded = "models.1.excluded"
+    expect column(reply, excluded, "start") == ["2004-01-06", "2027-01-01", "2027-01-21"]
+    expect column(reply, excluded, "reason") == ["year_not_used", "over_limit", "missing_hindcasts"]
+    expect reply.json_at("{excluded}.2.missing_years") == "[2002,2003]"
 
     expect set_limit(admin, "BAM", 0).status() == 200
     expect get_outlook(ann, "min_years=2", fma_2027).json_at("years") == "[2002,2003,2004]"
@@ -510,30 +521,23 @@ fn admin_with_two_models() -> TestClient {
   admin
 }
 
-fn forecast_starts(outlook: Reply, model: Int) -> List<Text> {
-  forecasts = "models.{model}.forecasts"
-  List.filled_by(outlook.int_at("{forecasts}.size"), i => outlook.text_at("{forecasts}.{i}.start"))
-}
-
-fn expect_unknown_name(reply: Reply, name: Str) {
-  expect reply.status() == 400
-  expect reply.text_at("error") == "unknown_name" and reply.text_at("field") == name
-}
-
 test "one forecast shortens every model's history, unless min_years prevents it" with scenarios {
   with_server(() => {
     admin = admin_with_two_models()
     short = get_outlook(admin)
     expect short.status() == 200
     expect short.json_at("years") == json.encode(years_from(2011, 2020))
-    expect forecast_starts(short, 0) == ["2026-01-01", "2025-12-01"]
-    expect forecast_starts(short, 1) == ["2026-01-01"]
+    expect column(short, "models.0.forecasts", "start") == ["2026-01-01", "2025-12-01"]
+    expect column(short, "models.1.forecasts", "start") == ["2026-01-01"]
     expect admin.get("/outlook?{fma_2026}&").body == short.body
 
     long = get_outlook(admin, "min_years=30")
     expect long.status() == 200
     expect long.json_at("years") == json.encode(years_from(1991, 2020))
-    for model in 0..2 { expect forecast_starts(long, model) == ["2026-01-01"] }
+    for model in 0..2 {
+      expect column(long, "models.{model}.forecasts", "start") == ["2026-01-01"]
+    }
+
     expect long.text_at("models.0.excluded.10.start") == "2025-12-01"
     expect long.text_at("models.0.excluded.10.reason") == "missing_hindcasts"
     expect get_outlook(admin, "min%5Fyears=30").body == long.body
@@ -557,12 +561,17 @@ test "an outlook is refused if its query has a name that it doesn't take" with s
       ("?min_years=30", "?min_years"),
       ("min%_years=30", "min%_years"),
     ] {
-      expect_unknown_name(get_outlook(admin, "{extra}"), name)
+      expect_refusal(get_outlook(admin, extra), 400, "unknown_name", name)
     }
 
-    expect_unknown_name(admin.get("/outlook?frist_month=2026-02&last_month=2026-04"), "frist_month")
+    expect_refusal(
+      admin.get("/outlook?frist_month=2026-02&last_month=2026-04"),
+      400,
+      "unknown_name",
+      "frist_month",
+    )
     for extra in ["=30", "min_years%FF=30"] {
-      expect get_outlook(admin, "{extra}").text_at("error") == "unknown_name"
+      expect_refusal(get_outlook(admin, extra), 400, "unknown_name")
     }
 
     expect get_outlook(admin, "min_year=30").body
@@ -574,7 +583,7 @@ test "an outlook is refused if its query has a name that it doesn't take" with s
 test "a list of runs refuses an unknown name, and the other routes ignore one" with scenarios {
   with_server(() => {
     admin = admin_with_two_models()
-    expect_unknown_name(admin.get("/runs?modle=B"), "modle")
+    expect_refusal(admin.get("/runs?modle=B"), 400, "unknown_name", "modle")
     expect anonymous().get("/runs?modle=B").status() == 401
 
     first = admin.get("/runs?model=B&limit=30")
@@ -601,7 +610,7 @@ test "an upload with an unknown name is refused after 401 and 403, and stores no
     right = "/runs?model=B&version=1&start=2021-01-01&first_month=2021-01&last_month=2021-07"
     wrong = "{right}&member=3"
 
-    expect_unknown_name(bo.call_with_bytes("POST", wrong, "third member"), "member")
+    expect_refusal(bo.call_with_bytes("POST", wrong, "third member"), 400, "unknown_name", "member")
     expect ann.call_with_bytes("POST", wrong, "third member").status() == 403
     expect anonymous().call_with_bytes("POST", wrong, "third member").status() == 401
     expect ann.get("/runs?model=B").int_at("runs.size") == 31
@@ -628,16 +637,7 @@ fn team_with_runs() -> Team {
   Team { admin, contributor: bo, analyst: ann }
 }
 
-// Returns one field of each item in a reply's list.
-fn column(reply: Reply, list: Str, field: Str) -> List<Text> {
-  List.filled_by(reply.int_at("{list}.size"), i => reply.text_at("{list}.{i}.{field}"))
-}
-
 fn issued_ids(client: TestClient) -> List<Text> { column(client.get("/issued"), "issued", "id") }
-
-fn expect_conflict(reply: Reply, code: Str) {
-  expect reply.status() == 409 and reply.text_at("error") == code
-}
 
 test "any member issues an outlook, and the latest is listed first" with scenarios {
   with_server(() => {
@@ -678,16 +678,16 @@ test "an outlook that can't be issued is refused, and nothing is saved" with sce
   with_server(() => {
     ann = team_with_runs().analyst
     x = issue(ann, "FMA-2026", "from_year=2016")
-    expect_conflict(try_issue(ann, "FMA-2026", "from_year=2016"), "duplicate_name")
-    expect_conflict(try_issue(ann, "x", "from_year=2016&min_years=11"), "empty_outlook")
+    expect_refusal(try_issue(ann, "FMA-2026", "from_year=2016"), 409, "duplicate_name")
+    expect_refusal(try_issue(ann, "x", "from_year=2016&min_years=11"), 409, "empty_outlook")
     for name in ["min_year", "outlook", "Name"] {
-      expect_unknown_name(try_issue(ann, "x", "from_year=2016&{name}=3"), name)
+      expect_refusal(try_issue(ann, "x", "from_year=2016&{name}=3"), 400, "unknown_name", name)
     }
 
     unnamed = ann.call_with_bytes("POST", "/issued?{fma_2026}&from_year=2016", "")
-    for reply in [unnamed]
-        + ["", "-a", "a%20b", "a".repeat(65)].map(bad => try_issue(ann, bad, "from_year=2016")) {
-      expect reply.status() == 400 and reply.text_at("field") == "name"
+    expect_refusal(unnamed, 400, "bad_request", "name")
+    for name in ["", "-a", "a%20b", "a".repeat(65)] {
+      expect_refusal(try_issue(ann, name, "from_year=2016"), 400, "bad_request", "name")
     }
 
     for query in [
@@ -698,13 +698,12 @@ test "an outlook that can't be issued is refused, and nothing is saved" with sce
       "{fma_2026}&from_year=2016&to_year=2015",
       "{fma_2026}&from_year=2016&to_year=10000",
     ] {
-      reply = try_issue(ann, "x", season: query)
-      expect reply.status() == 400 and reply.body == ann.get("/outlook?{query}").body
+      expect refusal_of_both(ann, season: query).status() == 400
     }
 
     expect try_issue(anonymous(), "x", "from_year=2016").status() == 401
     expect anonymous().get("/issued?name=x").status() == 401
-    expect_unknown_name(ann.get("/issued?name=x"), "name")
+    expect_refusal(ann.get("/issued?name=x"), 400, "unknown_name", "name")
     expect issued_ids(ann) == [x]
   })
 }
@@ -719,7 +718,7 @@ test "a repeated issue gets the first reply, even if the outlook is now empty" w
     for model in ["A", "B"] { expect set_limit(admin, model, 0).status() == 200 }
     repeat = try_issue(keyed, "FMA-2026", "from_year=2016")
     expect repeat.status() == 201 and repeat.body == first.body
-    expect_conflict(try_issue(keyed, "other", "from_year=2016"), "key_reused")
+    expect_refusal(try_issue(keyed, "other", "from_year=2016"), 409, "key_reused")
     expect issued_ids(analyst) == [first.text_at("id")]
   })
 }
@@ -761,7 +760,8 @@ test "an issued outlook stays as it was, whatever happens to runs, limits and me
     excluded = run_id(analyst, "A", "2015-01-01")
     expect contributor.delete("/runs/{excluded}").status() == 204
     expect analyst.get("/runs/{excluded}").status() == 404
-    expect forecast_starts(get_outlook(analyst, "from_year=2016"), 0) == ["2026-01-15"]
+    expect column(get_outlook(analyst, "from_year=2016"), "models.0.forecasts", "start")
+      == ["2026-01-15"]
     expect analyst.get(path).body == issued.body
 
     expect set_limit(admin, "B", 0).status() == 200
@@ -801,7 +801,10 @@ test "a run that's in use is withdrawn, and can then be corrected" with scenario
     expect analyst.get("/runs/{wrong}/file").body == "B 1 2020-01-01"
     expect saved_outlook(analyst, x) == x_outlook
     expect analyst.get("/issued/{x}").json_at("withdrawn") == json.encode([wrong])
-    for owner in [contributor, admin] { expect_conflict(owner.delete("/runs/{wrong}"), "in_use") }
+    for owner in [contributor, admin] {
+      expect_refusal(owner.delete("/runs/{wrong}"), 409, "in_use")
+    }
+
     for other in [analyst, new_member(admin, "cy", :contributor)] {
       expect other.delete("/runs/{wrong}").status() == 403
     }
@@ -927,7 +930,7 @@ test "of two issues with one name at once, one is told that it exists" with scen
     replies =
       simulate(only: [], () => tasks.map_index(2, _ => try_issue(admin, "x", "min_years=1")))
     winner = replies.find_where(reply => reply.status() == 201) else panic("neither was saved")
-    expect_conflict(replies[1 - winner], "duplicate_name")
+    expect_refusal(replies[1 - winner], 409, "duplicate_name")
     expect issued_ids(admin) == [replies[winner].text_at("id")]
   })
 }
@@ -967,11 +970,11 @@ test "an admin deletes an issued outlook, with the withdrawn runs that only it u
       expect analyst.get("/issued/{id}").json_at("withdrawn") == json.encode(withdrawn)
     }
 
-    expect_conflict(admin.delete("/models/B"), "has_runs")
+    expect_refusal(admin.delete("/models/B"), 409, "has_runs")
     expect admin.delete("/issued/{y}").status() == 204
     expect download_ids(analyst, z).size == 22
     expect_files(analyst, z)
-    expect_conflict(admin.delete("/models/B"), "has_runs")
+    expect_refusal(admin.delete("/models/B"), 409, "has_runs")
     expect admin.delete("/issued/{z}").status() == 204
     expect admin.delete("/models/B").status() == 204
     expect analyst.get("/runs").int_at("runs.size") == 13
@@ -1115,7 +1118,7 @@ test "a model whose forecasts are all left out contributes nothing" with scenari
     expect empty.json_at("years") == "[]" and empty.json_at("downloads") == "[]"
     expect excluded_as(empty, "left_out") == [older_a, newer_a, b]
     expect excluded_as(empty, "no_forecast").size == 22
-    expect_conflict(try_issue(ann, "x", "leave_out={all_three}"), "empty_outlook")
+    expect_refusal(try_issue(ann, "x", "leave_out={all_three}"), 409, "empty_outlook")
   })
 }
 
@@ -1129,14 +1132,6 @@ test "a forecast that's left out doesn't shorten the history" with scenarios {
     expect_selection(without, [newer_a, b], 2015)
     expect excluded_as(without, "other_version") == new_version[..10]
   })
-}
-
-fn expect_bad_leave_out(client: TestClient, ids: Str, code: Str) {
-  reply = outlook_without(client, ids)
-  expect reply.status() == 400
-  expect reply.text_at("error") == code and reply.text_at("field") == "leave_out"
-  issuing = try_issue(client, "x", "leave_out={ids}")
-  expect issuing.status() == 400 and issuing.body == reply.body
 }
 
 test "leave_out is refused unless it has at most 100 pieces, and each is a run's id"
@@ -1155,22 +1150,32 @@ test "leave_out is refused unless it has at most 100 pieces, and each is a run's
       "%20",
       "%00",
     ] {
-      expect_bad_leave_out(ann, ids, "unknown_run")
+      expect_refusal(refusal_of_both(ann, "leave_out={ids}"), 400, "unknown_run", "leave_out")
     }
 
     hundred = List.filled(100, id).join(",")
     expect outlook_without(ann, hundred).body == outlook_without(ann, id).body
-    expect_bad_leave_out(ann, "{hundred},{id}", "bad_request")
+    expect_refusal(
+      refusal_of_both(ann, "leave_out={hundred},{id}"),
+      400,
+      "bad_request",
+      "leave_out",
+    )
 
     // A value that can't be decoded has no pieces, and is refused as in any other parameter.
-    expect_bad_leave_out(ann, "%FF", "bad_request")
+    expect_refusal(refusal_of_both(ann, "leave_out=%FF"), 400, "bad_request", "leave_out")
 
     // Neither of two values may be dropped, since its run would then be among the downloads.
-    expect_bad_leave_out(ann, "{id}&leave_out=", "bad_request")
+    expect_refusal(
+      refusal_of_both(ann, "leave_out={id}&leave_out="),
+      400,
+      "bad_request",
+      "leave_out",
+    )
     expect issued_ids(ann).is_empty()
     expect outlook_without(anonymous(), "nope").status() == 401
     expect try_issue(anonymous(), "x", "leave_out=nope").status() == 401
-    expect_unknown_name(ann.get("/runs?leave_out={id}"), "leave_out")
+    expect_refusal(ann.get("/runs?leave_out={id}"), 400, "unknown_name", "leave_out")
   })
 }
 
@@ -1229,10 +1234,10 @@ test "a run that's deleted or withdrawn can't be left out, but a repeat gets its
     expect ann.get("/runs/{doubtful}").status() == if is_withdrawn { 200 } else { 404 }
 
     // This issues under the name that's taken, so it also shows that the 400 comes before a 409.
-    expect_bad_leave_out(ann, doubtful, "unknown_run")
+    expect_refusal(refusal_of_both(ann, "leave_out={doubtful}"), 400, "unknown_run", "leave_out")
     repeat = try_issue(keyed, "x", "leave_out={doubtful}")
     expect repeat.status() == 201 and repeat.body == first.body
-    expect_conflict(try_issue(keyed, "x"), "key_reused")
+    expect_refusal(try_issue(keyed, "x"), 409, "key_reused")
   })
 }
 
@@ -1287,7 +1292,7 @@ test "an issue that races with deletions still leaves its run out, or is refused
 }
 
 fn expect_unexpected_body(reply: Reply) {
-  expect reply.status() == 400 and reply.text_at("error") == "unexpected_body"
+  expect_refusal(reply, 400, "unexpected_body")
   expect reply.text_at("message").contains("go in the query")
 }
 
@@ -1356,11 +1361,6 @@ test "every other route refuses any body, however it's sent" (body: NonEmptyBody
   })
 }
 
-fn expect_bad_field(reply: Reply, field: Str) {
-  expect reply.status() == 400
-  expect reply.text_at("error") == "bad_request" and reply.text_at("field") == field
-}
-
 fn expect_runs_of_a(page: Reply, first_year: Int, count: Size) {
   expect column(page, "runs", "model") == List<Text>.filled(count, "A")
   expect column(page, "runs", "start") == List.filled_by(count, i => "{first_year + i}-01-01")
@@ -1378,10 +1378,10 @@ test "from has to be a next of the same list, which outlasts its runs and a rest
 
     next = first.text_at("next")
     for from in ["2020", "null", doubtful, next[..next.size - 1], "{next}x"] {
-      expect_bad_field(ann.get("/runs?limit=5&from={from}"), "from")
+      expect_refusal(ann.get("/runs?limit=5&from={from}"), 400, "bad_request", "from")
     }
 
-    expect_bad_field(ann.get("/runs?model=B&from={next}"), "from")
+    expect_refusal(ann.get("/runs?model=B&from={next}"), 400, "bad_request", "from")
 
     for id in column(first, "runs", "id") {
       expect team.contributor.delete("/runs/{id}").status() == 204
@@ -1437,7 +1437,7 @@ test "a from is accepted just if it's empty or the list gave it" (drawn: Text) w
         if from.is_empty() or nexts.has(from) {
           expect reply.status() == 200
         } else {
-          expect_bad_field(reply, "from")
+          expect_refusal(reply, 400, "bad_request", "from")
         }
       }
     }
@@ -1480,7 +1480,7 @@ test "a list of runs refuses an empty model" with scenarios {
   with_server(() => {
     ann = team_with_runs().analyst
     for query in ["model=", "model", "limit=5&model=&from=", "model=B&model="] {
-      expect_bad_field(ann.get("/runs?{query}"), "model")
+      expect_refusal(ann.get("/runs?{query}"), 400, "bad_request", "model")
     }
 
     expect anonymous().get("/runs?model=").status() == 401
@@ -1504,7 +1504,12 @@ test "no parameter may be empty, except from and leave_out" with scenarios {
         if name is "from" | "leave_out" { continue }
         others = query.split('&').filter(piece => not piece.starts_with("{name}=")).join("&")
         for empty in ["{name}", "{name}="] {
-          expect_bad_field(admin.call_with_bytes(method, "{path}?{others}&{empty}", ""), name)
+          expect_refusal(
+            admin.call_with_bytes(method, "{path}?{others}&{empty}", ""),
+            400,
+            "bad_request",
+            name,
+          )
         }
       }
     }
@@ -1849,7 +1854,7 @@ test "a withdrawn run takes up its contributor's space until its issued outlook 
     run = upload(admin, labels, large).text_at("id")
     x = issue(admin, "x", "min_years=1")
     expect admin.delete("/runs/{run}").status() == 204
-    expect upload(admin, labels, large).text_at("error") == "over_quota"
+    expect_refusal(upload(admin, labels, large), 403, "over_quota")
     expect admin.delete("/issued/{x}").status() == 204
     expect upload(admin, labels, large).status() == 201
   })

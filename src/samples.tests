@@ -1,8 +1,10 @@
 // Helpers that write test data briefly.
 import time { Date, YearMonth }
+import server/attachments
 import ./archive { Archive, Run, RunDetails }
 import ./labels { Labels }
 import ./season { Season, season_of }
+import ./state { Upload }
 
 pub fn month(text: Str) -> YearMonth { YearMonth.parse(text) else panic("that isn't a month") }
 
@@ -20,6 +22,16 @@ pub fn labels(text: Str) -> Labels {
 
 // The run's id is its text.
 pub fn run(text: Str) -> Run { Frozen.of(RunDetails { id: text, labels: labels(text) }) }
+
+// Returns a stored run. `text` has its labels.
+pub fn upload(text: Str, contributor: Str = "ann", contents: Str = "rain") -> Upload {
+  Upload {
+    labels: labels(text),
+    file: attachments.fake_file(contents),
+    contributor,
+    uploaded_at: Moment.epoch(),
+  }
+}
 
 pub fn season(first: Str, last: Str) -> Season {
   season_of(month(first), month(last)) else panic("that isn't a season")

@@ -21,16 +21,7 @@ fn is_allowed_from(before: State, member: Str, role: Role, make_edit: fn(edit St
 fn add_model(edit state: State, name: Str) { state.models.put(name, Model { run_limit: 1 }) }
 
 fn add_run(edit state: State, id: Str, model: Str, contributor: Str) {
-  state.uploads.put(id, sample_upload("{model} v{id} 2027-01-01 2027-01 2027-06", contributor))
-}
-
-fn sample_upload(labels: Str, contributor: Str, contents: Str = "rain") -> Upload {
-  Upload {
-    labels: samples.labels(labels),
-    file: attachments.fake_file(contents),
-    contributor,
-    uploaded_at: Moment.epoch(),
-  }
+  state.uploads.put(id, samples.upload("{model} v{id} 2027-01-01 2027-01 2027-06", contributor))
 }
 
 test "only an admin changes a model" {
@@ -90,7 +81,7 @@ test "a run isn't empty, starts in 1900 or later, and has its months in order" {
 
 fn may_add(dates: Str, contents: Str) -> Bool {
   is_allowed("ann", :contributor, state => {
-    state.uploads.put("2", sample_upload("CFS v2 {dates}", "ann", contents))
+    state.uploads.put("2", samples.upload("CFS v2 {dates}", "ann", contents))
   })
 }
 

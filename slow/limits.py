@@ -47,6 +47,11 @@ class Client:
         return json.load(self.open(*args, **options))
 
 
+def in_parallel(work, items):
+    with ThreadPoolExecutor(16) as pool:
+        return list(pool.map(work, items))
+
+
 def check_largest_file(client):
     path = UPLOAD.format("m0", "v1", "2020-01-01", "2020-01", "2020-06")
     client.open("POST", path, status=413, size=MAX_FILE_BYTES + 1)
@@ -89,8 +94,7 @@ def upload_thousand_runs(client, model):
 
 
 def check_largest_outlook(client):
-    with ThreadPoolExecutor(16) as pool:
-        list(pool.map(lambda model: upload_thousand_runs(client, model), MODELS))
+    in_parallel(lambda model: upload_thousand_runs(client, model), MODELS)
     one_more = UPLOAD.format("m0", "v1", "2020-01-01", "2020-01", "2020-06")
     assert client.call("POST", one_more, b"rain", status=409)["error"] == "too_many_runs"
 
@@ -150,8 +154,7 @@ def upload_daily_runs(client, year):
 def check_slowest_outlook(client):
     """Each run lasts for centuries, so it's a forecast with 30 hindcasts to choose from a year."""
     client.call("PUT", "/models/" + "m" * 64, '{"run_limit":100}', status=201)
-    with ThreadPoolExecutor(16) as pool:
-        list(pool.map(lambda year: upload_daily_runs(client, year), range(1900, 2027)))
+    in_parallel(lambda year: upload_daily_runs(client, year), range(1900, 2027))
     assert client.call("GET", OUTLOOK)["years"] == list(range(1901, 2027))
 
 
@@ -185,11 +188,6 @@ def upload_series(client, model, version, years):
     paths = (UPLOAD.format(model, version, f"{y}-01-01", f"{y}-01", f"{y}-06") for y in years)
     runs = [client.call("POST", path, path, status=201, connection=connection) for path in paths]
     return [run["id"] for run in runs]
-
-
-def in_parallel(work, items):
-    with ThreadPoolExecutor(16) as pool:
-        return list(pool.map(work, items))
 
 
 def delete_runs(client, ids):

@@ -15,76 +15,20 @@ import server/verbs { Verbs }
 import ./deletions
 import ./labels { Labels }
 import ./query { field_names }
-import ./samples
+import ./scenes/helpers/calls {
+  add_member, column, download_ids, fma_2026, fma_2027, get_outlook, issue, issued_ids, january_run,
+  log_in, new_member, run_id, saved_outlook, set_limit, try_issue, upload, upload_run,
+  upload_yearly, years_from,
+}
+import ./scenes/helpers/checks { expect_files, expect_refusal, expect_run, refusal_of_both }
+import ./scenes/helpers/setups {
+  add_newer_forecast, admin_with_model, admin_with_two_models, Forecasts, Team, team_with_runs,
+  upload_forecasts,
+}
 
 const admin_settings: [Str] = ["ADMIN_NAME=boss", "ADMIN_PASSWORD=boss password"]
 
-fn with_server(scenario: fn()) { scenarios.run(main, settings: admin_settings, scenario) }
-
-fn log_in(name: Str) -> TestClient {
-  as_user(name)
-    .with_login(anonymous().post("/login", "name={name}&password={name}+password", :form))
-}
-
-fn add_member(admin: TestClient, name: Str, role: Role) -> Reply {
-  body = json.object().put("name", name).put("password", "{name} password").put("role", role.name)
-  admin.post("/members", body.finish())
-}
-
-fn new_member(admin: TestClient, name: Str, role: Role) -> TestClient {
-  expect add_member(admin, name, role).status() == 201
-  log_in(name)
-}
-
-fn set_limit(client: TestClient, model: Str, limit: Int) -> Reply {
-  client.put("/models/{model}", "\{\"run_limit\":{limit}}")
-}
-
-// `labels` is written as for `samples.labels`.
-fn upload(client: TestClient, labels: Str, contents: [u8]) -> Reply {
-  [model, version, day, first, last] = labels.words().list() else panic("a run has five labels")
-  query = "model={model}&version={version}&start={day}&first_month={first}&last_month={last}"
-  client.call_with_bytes("POST", "/runs?{query}", contents)
-}
-
-// Uploads a run that covers seven months from its start, such as January to July, and returns its
-// id. `name` is its model, version and start, as in "A 1 2026-01-15". Without `contents`, the file
-// holds that name.
-fn upload_run(client: TestClient, name: Str, contents: Str? = none) -> Text {
-  first = samples.month(name.last_bytes(10).first_bytes(7))
-  last = first.plus_months(6) else panic("that's a month")
-  run = upload(client, "{name} {first} {last}", contents else name)
-  expect run.status() == 201
-  run.text_at("id")
-}
-
-// Uploads a run that starts on `day`, as in "01-05", of each year. Returns their ids.
-fn upload_yearly(client: TestClient, model_and_version: Str, day: Str, years: [Int]) -> List<Text> {
-  years.map(year => upload_run(client, "{model_and_version} {year}-{day}"))
-}
-
-fn years_from(first: Int, through: Int) -> List<Int> {
-  List.filled_by(through + 1 - first, i => first + i)
-}
-
-// Returns the admin, who has registered the model CFS with a limit of 2.
-fn admin_with_model() -> TestClient {
-  admin = log_in("boss")
-  expect set_limit(admin, "CFS", 2).status() == 201
-  admin
-}
-
-// Returns one field of each item in a reply's list.
-fn column(reply: Reply, list: Str, field: Str) -> List<Text> {
-  List.filled_by(reply.int_at("{list}.size"), i => reply.text_at("{list}.{i}.{field}"))
-}
-
-fn expect_refusal(reply: Reply, status: Int, code: Str, field: Str? = none) {
-  expect reply.status() == status and reply.text_at("error") == code
-  if field is some(name) { expect reply.text_at("field") == name }
-}
-
-const january_run = "CFS v2 2027-01-05 2027-01 2027-09"
+pub fn with_server(scenario: fn()) { scenarios.run(main, settings: admin_settings, scenario) }
 
 test "an admin registers a model, which survives a crash" with scenarios {
   with_server(() => {
@@ -302,38 +246,6 @@ test "whatever fails, an acknowledged upload is kept and a retry doesn't save it
   })
 }
 
-// Each is the query for a season of February to April.
-const fma_2026 = "first_month=2026-02&last_month=2026-04"
-const fma_2027 = "first_month=2027-02&last_month=2027-04"
-
-// `settings` is the rest of the query, as in "min_years=1&from_year=2016".
-fn outlook_query(season: Str, settings: Str) -> Text {
-  if settings.is_empty() { season } else { "{season}&{settings}" }
-}
-
-fn get_outlook(client: TestClient, settings: Str = "", season: Str = fma_2026) -> Reply {
-  client.get("/outlook?{outlook_query(season, settings)}")
-}
-
-fn try_issue(client: TestClient, name: Str, settings: Str = "", season: Str = fma_2026) -> Reply {
-  client.call_with_bytes("POST", "/issued?name={name}&{outlook_query(season, settings)}", "")
-}
-
-// Returns the issued outlook's id.
-fn issue(client: TestClient, name: Str, settings: Str = "", season: Str = fma_2026) -> Text {
-  reply = try_issue(client, name, settings, season)
-  expect reply.status() == 201
-  reply.text_at("id")
-}
-
-// Returns the reply of GET /outlook, and expects POST /issued to get the same one.
-fn refusal_of_both(client: TestClient, settings: Str = "", season: Str = fma_2026) -> Reply {
-  (outlook, issuing) =
-    (get_outlook(client, settings, season), try_issue(client, "x", settings, season))
-  expect issuing.status() == outlook.status() and issuing.body == outlook.body
-  outlook
-}
-
 test "an analyst names a season, and downloads each of its files once" with scenarios {
   with_server(() => {
     admin = admin_with_model()
@@ -508,19 +420,6 @@ test "an impossible season or range of years is refused" with scenarios {
   })
 }
 
-// Model A has a limit of 2, and B of 1. Each starts on 1 January of 1991 to 2020 and of 2026, and A
-// also on 1 December of 2010 to 2019 and of 2025. Returns the admin.
-fn admin_with_two_models() -> TestClient {
-  admin = log_in("boss")
-  for (model, limit) in [("A", 2), ("B", 1)] {
-    expect set_limit(admin, model, limit).status() == 201
-    _ = upload_yearly(admin, "{model} 1", "01-01", years_from(1991, 2020) + [2026])
-  }
-
-  _ = upload_yearly(admin, "A 1", "12-01", years_from(2010, 2019) + [2025])
-  admin
-}
-
 test "one forecast shortens every model's history, unless min_years prevents it" with scenarios {
   with_server(() => {
     admin = admin_with_two_models()
@@ -623,22 +522,6 @@ test "an upload with an unknown name is refused after 401 and 403, and stores no
   })
 }
 
-data Team { admin: TestClient, contributor: TestClient, analyst: TestClient }
-
-// Models A and B have a limit of 1, and the contributor's runs of 1 January 2015 to 2026.
-fn team_with_runs() -> Team {
-  admin = log_in("boss")
-  (ann, bo) = (new_member(admin, "ann", :analyst), new_member(admin, "bo", :contributor))
-  for model in ["A", "B"] {
-    expect set_limit(admin, model, 1).status() == 201
-    _ = upload_yearly(bo, "{model} 1", "01-01", years_from(2015, 2026))
-  }
-
-  Team { admin, contributor: bo, analyst: ann }
-}
-
-fn issued_ids(client: TestClient) -> List<Text> { column(client.get("/issued"), "issued", "id") }
-
 test "any member issues an outlook, and the latest is listed first" with scenarios {
   with_server(() => {
     Team { admin, contributor, analyst } = team_with_runs()
@@ -723,17 +606,6 @@ test "a repeated issue gets the first reply, even if the outlook is now empty" w
   })
 }
 
-// Returns the id of the model's run that starts on `day`.
-fn run_id(client: TestClient, model: Str, day: Str) -> Text {
-  runs = client.get("/runs?model={model}")
-  at = column(runs, "runs", "start").find(day) else panic("no run starts on that day")
-  runs.text_at("runs.{at}.id")
-}
-
-fn saved_outlook(client: TestClient, id: Str) -> Text {
-  client.get("/issued/{id}").json_at("outlook")
-}
-
 test "an issued outlook stays as it was, whatever happens to runs, limits and members"
     with scenarios {
   with_server(() => {
@@ -771,12 +643,6 @@ test "an issued outlook stays as it was, whatever happens to runs, limits and me
     start([])
     expect contributor.get(path).body == issued.body
   })
-}
-
-fn expect_run(client: TestClient, id: Str, is_withdrawn: Bool, issued_in: List<Text>) {
-  run = client.get("/runs/{id}")
-  expect run.json_at("withdrawn") == "{is_withdrawn}"
-  expect run.json_at("issued_in") == json.encode(issued_in)
 }
 
 test "a run that's in use is withdrawn, and can then be corrected" with scenarios {
@@ -830,10 +696,6 @@ test "a run that's in use is withdrawn, and can then be corrected" with scenario
   })
 }
 
-fn download_ids(client: TestClient, issued_id: Str) -> List<Text> {
-  column(client.get("/issued/{issued_id}"), "outlook.downloads", "id")
-}
-
 test "an outlook is the same whether a run was withdrawn or deleted" with scenarios {
   with_server(() => {
     Team { contributor, analyst, .. } = team_with_runs()
@@ -849,23 +711,6 @@ test "an outlook is the same whether a run was withdrawn or deleted" with scenar
     expect get_outlook(analyst, settings).body == without.body
     expect saved_outlook(analyst, issue(analyst, "y", settings)) == without.body
   })
-}
-
-// Expects each of the issued outlook's downloads to give the bytes that were uploaded.
-fn expect_files(client: TestClient, issued_id: Str) {
-  issued = client.get("/issued/{issued_id}")
-  for i, path in column(issued, "outlook.downloads", "download") {
-    expect codec.hex(sha256.sha256(client.get(path).bytes()))
-      == issued.text_at("outlook.downloads.{i}.sha256")
-  }
-}
-
-// A's hindcast of 2025 and its forecasts of 1 to `last_day` January 2026. Returns the forecasts'
-// ids, the newest first.
-fn upload_forecasts(admin: TestClient, last_day: Int) -> List<Text> {
-  expect set_limit(admin, "A", 1).status() == 201
-  _ = upload_run(admin, "A 1 2025-01-01")
-  List.filled_by(last_day, i => upload_run(admin, "A 1 2026-01-{(last_day - i).zero_pad(2)}"))
 }
 
 test "an issue that races with a deletion keeps the run, or doesn't mention it" with scenarios {
@@ -1045,17 +890,6 @@ test "whatever fails, an issued outlook keeps its files, and a withdrawn run has
     expect retry.status() == 201
       and issued_ids(admin).filter(id => id != x) == [retry.text_at("id")]
   })
-}
-
-// The ids of A's forecasts of 15 and 1 January 2026, and of B's of 1 January.
-data Forecasts { newer_a: Text, older_a: Text, b: Text }
-
-fn add_newer_forecast(team: Team) -> Forecasts {
-  Forecasts {
-    newer_a: upload_run(team.contributor, "A 1 2026-01-15"),
-    older_a: run_id(team.analyst, "A", "2026-01-01"),
-    b: run_id(team.analyst, "B", "2026-01-01"),
-  }
 }
 
 fn outlook_without(client: TestClient, ids: Str) -> Reply { get_outlook(client, "leave_out={ids}") }
@@ -1755,9 +1589,9 @@ fn pause_deletions(_: http.SignedIn<Text>) {
 }
 
 // How a test's server differs from `main`, where the real one would take too long or too much data.
-data Alterations { has_slow_routes: Bool = false, max_bytes_per_member: Size = 1 << 40 }
+pub data Alterations { has_slow_routes: Bool = false, max_bytes_per_member: Size = 1 << 40 }
 
-fn with_altered_server(alterations: Alterations, scene: fn()) {
+pub fn with_altered_server(alterations: Alterations, scene: fn()) {
   scenarios.run(() => altered_main(alterations), settings: admin_settings, scene)
 }
 

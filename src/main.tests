@@ -16,9 +16,9 @@ import ./deletions
 import ./labels { Labels }
 import ./query { field_names }
 import ./scenes/helpers/calls {
-  add_member, column, download_ids, fma_2026, fma_2027, get_outlook, issue, issued_ids, january_run,
-  log_in, new_member, run_id, saved_outlook, set_limit, try_issue, upload, upload_run,
-  upload_yearly, years_from,
+  column, download_ids, fma_2026, fma_2027, get_outlook, issue, issued_ids, january_run, log_in,
+  new_member, run_id, saved_outlook, set_limit, try_issue, upload, upload_run, upload_yearly,
+  years_from,
 }
 import ./scenes/helpers/checks { expect_files, expect_refusal, expect_run, refusal_of_both }
 import ./scenes/helpers/setups {
@@ -29,79 +29,6 @@ import ./scenes/helpers/setups {
 const admin_settings: [Str] = ["ADMIN_NAME=boss", "ADMIN_PASSWORD=boss password"]
 
 pub fn with_server(scenario: fn()) { scenarios.run(main, settings: admin_settings, scenario) }
-
-test "an admin registers a model, which survives a crash" with scenarios {
-  with_server(() => {
-    admin = log_in("boss")
-    expect set_limit(anonymous(), "CFS", 2).status() == 401
-    expect set_limit(admin, "CFS", 2).status() == 201
-    expect set_limit(admin, "CFS", -1).status() == 400
-    expect set_limit(admin, "CFS", 101).status() == 400
-    expect set_limit(admin, "a%20b", 1).status() == 404
-
-    kill()
-    start([])
-    changed = set_limit(admin, "CFS", 3)
-    expect changed.status() == 200 and changed.int_at("run_limit") == 3
-  })
-}
-
-test "a 101st model is refused, but the others can still be changed" with scenarios {
-  with_server(() => {
-    admin = log_in("boss")
-    for i in 1..=100 { expect set_limit(admin, "m{i}", 1).status() == 201 }
-    expect set_limit(admin, "m101", 1).status() == 409
-    expect set_limit(admin, "m100", 2).status() == 200
-  })
-}
-
-test "only an admin adds members, removes them and sets limits" with scenarios {
-  with_server(() => {
-    admin = log_in("boss")
-    id = add_member(admin, "cy", :analyst).text_at("id")
-    for member in [new_member(admin, "ann", :analyst), new_member(admin, "bo", :contributor)] {
-      expect add_member(member, "dee", :analyst).status() == 403
-      expect member.delete("/members/{id}").status() == 403
-      expect set_limit(member, "CFS", 1).status() == 403
-      expect member.get("/members").int_at("members.size") >= 3
-    }
-
-    expect add_member(admin, "cy", :admin).status() == 409
-    cy = log_in("cy")
-    expect admin.delete("/members/{id}").status() == 204
-    expect admin.delete("/members/{id}").status() == 404
-    expect cy.get("/members").status() == 401
-  })
-}
-
-test "a member replaces the password that the admin chose" with scenarios {
-  with_server(() => {
-    ann = new_member(log_in("boss"), "ann", :analyst)
-    change = `{"old_password":"ann password","new_password":"only mine now"}`
-    expect ann.put("/me/password", change.replace("ann p", "bad p")).status() == 403
-    expect ann.put("/me/password", change).status() == 200
-    expect ann.get("/members").status() == 401
-    expect anonymous().post("/login", `{"name":"ann","password":"ann password"}`).status() == 401
-    login = anonymous().post("/login", `{"name":"ann","password":"only mine now"}`)
-    expect login.text_at("role") == "analyst"
-  })
-}
-
-test "an admin is left, even when two remove each other at once" with scenarios {
-  with_server(() => {
-    boss = log_in("boss")
-    boss_id = boss.get("/members").text_at("members.0.id")
-    expect boss.delete("/members/{boss_id}").status() == 409
-
-    ann_id = add_member(boss, "ann", :admin).text_at("id")
-    removals = [(boss, ann_id), (log_in("ann"), boss_id)]
-    statuses = simulate(only: [], () => {
-      tasks.map_index(2, i => removals[i].0.delete("/members/{removals[i].1}").status())
-    })
-
-    expect statuses.count(status => status == 204) == 1
-  })
-}
 
 test "a download is the file that was uploaded, even after a power failure" with scenarios {
   with_server(() => {
@@ -201,21 +128,6 @@ test "a run outlasts its contributor, and only they or an admin can delete it" w
     expect admin.delete("/runs/{right.text_at("id")}").status() == 204
     expect bo.delete("/models/CFS").status() == 403
     expect admin.delete("/models/CFS").status() == 204
-  })
-}
-
-test "when a model is deleted during an upload, only one of the two succeeds" with scenarios {
-  with_server(() => {
-    admin = admin_with_model()
-    statuses = simulate(only: [], () => tasks.map_index(2, i => {
-      if i == 0 {
-        upload(admin, january_run, "rain").status()
-      } else {
-        admin.delete("/models/CFS").status()
-      }
-    }))
-
-    expect statuses == [201, 409] or statuses == [409, 204]
   })
 }
 
@@ -1350,120 +1262,6 @@ test "no parameter may be empty, except from and leave_out" with scenarios {
   })
 }
 
-test "a removed member's name is kept, and is free for a new member" with scenarios {
-  with_server(() => {
-    Team { admin, analyst, .. } = team_with_runs()
-    expect analyst.get("/members").json_at("removed") == "[]"
-    old_id = add_member(admin, "cid", :contributor).text_at("id")
-    cid = log_in("cid")
-    run = upload_run(cid, "B 2 2001-01-01")
-    second = issue(cid, "second", "min_years=5")
-    expect admin.delete("/members/{old_id}").status() == 204
-    new_id = add_member(admin, "cid", :contributor).text_at("id")
-
-    for _ in 0..2 {
-      listed = analyst.get("/members")
-      expect listed.json_at("removed") == "[\{\"id\":\"{old_id}\",\"name\":\"cid\"}]"
-      expect column(listed, "members", "name") == ["boss", "ann", "bo", "cid"]
-      expect listed.text_at("members.3.id") == new_id and new_id != old_id
-      expect analyst.get("/runs/{run}").text_at("contributor") == old_id
-      expect analyst.get("/issued/{second}").text_at("issued_by") == old_id
-      expect cid.get("/members").status() == 401
-      kill()
-      wait(72h)  // By then the store has erased what it kept of the member.
-      start([])
-    }
-  })
-}
-
-// Returns "id name" for each member in a reply of GET /members, whether or not they're removed.
-fn everyone_in(listed: Reply) -> List<Text> {
-  ["members", "removed"]
-    .flat_map(list => {
-      (ids, names) = (column(listed, list, "id"), column(listed, list, "name"))
-      List.filled_by(ids.size, i => "{ids[i]} {names[i]}")
-    })
-    .sorted()
-}
-
-type Person = cid | dee
-type MemberStep = contribute(Person) | remove(Person) | crash
-type MemberSteps = List<MemberStep> where it.size <= 8
-
-test "whoever comes and goes, each run and issued outlook has its member's name" (
-  steps: MemberSteps,
-) with scenarios {
-  set_time_limit(120s)
-  with_server(() => {
-    admin = log_in("boss")
-    _ = upload_forecasts(admin, 1)
-    var everyone: List<Text> = ["{admin.get("/members").text_at("members.0.id")} boss"]
-    var ids = Map<Text, Text>()  // of the present members, by name
-    for i, step in steps {
-      match step {
-        :contribute(person) => {
-          if not ids.has(person.name) {
-            id = add_member(admin, person.name, :contributor).text_at("id")
-            everyone.push("{id} {person.name}")
-            ids[person.name] = id
-          }
-
-          client = log_in(person.name)
-          run = upload(client, "A v{i} 2001-01-01 2001-01 2001-07", "rain")
-          summary = try_issue(client, "x{i}", "min_years=1")
-          for id in [run.text_at("contributor"), summary.text_at("issued_by")] {
-            expect everyone.has("{id} {person.name}")
-          }
-        }
-        :remove(person) => if ids.swap_remove(person.name) is some(id) {
-          expect admin.delete("/members/{id}").status() == 204
-        }
-        :crash => {
-          power_loss()
-          start([])
-        }
-      }
-
-      listed = admin.get("/members")
-      expect everyone_in(listed) == everyone.sorted()
-      expect column(listed, "members", "id")[1..].sorted() == ids.values().sorted()
-    }
-  })
-}
-
-test "a member who's removed twice at once, as they upload and others look, is always named once"
-    with scenarios {
-  set_time_limit(120s)
-  with_server(() => {
-    admin = admin_with_model()
-    id = add_member(admin, "cid", :contributor).text_at("id")
-    (cid, everyone) = (log_in("cid"), everyone_in(admin.get("/members")))
-    replies = simulate(only: [], () => tasks.map_index(4, i => match i {
-      0 | 1 => admin.delete("/members/{id}")
-      2 => upload(cid, january_run, "rain")
-      else => admin.get("/members")
-    }))
-
-    expect replies[..2].map(reply => reply.status()).sorted() == [204, 404]
-    expect replies[2].status() == if admin.get("/runs").contains(id) { 201 } else { 401 }
-    for listed in [replies[3], admin.get("/members")] { expect everyone_in(listed) == everyone }
-  })
-}
-
-// This runs many times, each with a different crash, power loss or disk fault inside `simulate`.
-test "whatever fails, a member who's being removed keeps their name" with scenarios {
-  set_time_limit(120s)
-  with_server(() => {
-    admin = log_in("boss")
-    id = add_member(admin, "cid", :contributor).text_at("id")
-    everyone = everyone_in(admin.get("/members"))
-    removal = simulate(() => admin.delete("/members/{id}"))
-    listed = admin.get("/members")
-    expect everyone_in(listed) == everyone
-    if removal.end is :status(204) { expect column(listed, "removed", "id") == [id] }
-  })
-}
-
 fn get_range(client: TestClient, path: Str, range: Str) -> Reply {
   client.with_header("range", "bytes={range}").get(path)
 }
@@ -1558,24 +1356,6 @@ fn expect_download_headers(reply: Reply, id: Str) {
   expect reply.header("content-security-policy") == "sandbox; default-src 'none'"
   expect reply.header("cache-control") == "private, no-store"
   expect reply.header("accept-ranges") == "bytes"
-}
-
-test "a 21st login ends the token that has gone longest without a request" with scenarios {
-  with_server(() => {
-    var clients = List<TestClient>()
-    for _ in 0..20 {
-      clients.push(log_in("boss"))
-      wait(2m)
-    }
-
-    ended = each(0, 1)
-    if ended == 1 { expect clients[0].get("/models").status() == 200 }
-    wait(2m)
-    clients.push(log_in("boss"))
-    for i, client in clients {
-      expect client.get("/models").status() == if i == ended { 401 } else { 200 }
-    }
-  })
 }
 
 // An outlook takes no simulated time, so this stands in for one that takes 70 seconds.

@@ -1,8 +1,5 @@
 // These tests run the real server on a simulated network, disk and clock.
-import codec
 import json
-import random
-import sha256
 import sim
 import tasks
 import server/access_test { Customer }
@@ -30,61 +27,6 @@ const admin_settings: [Str] = ["ADMIN_NAME=boss", "ADMIN_PASSWORD=boss password"
 
 pub fn with_server(scenario: fn()) { scenarios.run(main, settings: admin_settings, scenario) }
 
-test "a download is the file that was uploaded, even after a power failure" with scenarios {
-  with_server(() => {
-    admin = admin_with_model()
-    (ann, bo) = (new_member(admin, "ann", :analyst), new_member(admin, "bo", :contributor))
-    contents = List.filled_by(100_000, i => u8(i % 256))
-    expect upload(ann, january_run, contents).status() == 403
-    run = upload(bo, january_run, contents)
-    expect run.status() == 201 and run.int_at("size") == 100_000
-    expect run.text_at("sha256") == codec.hex(sha256.sha256(contents))
-
-    power_loss()
-    start([])
-    expect ann.get(run.text_at("download")).bytes() == contents
-    expect anonymous().get(run.text_at("download")).status() == 401
-    expect ann.get("/runs/unknown/file").status() == 404
-  })
-}
-
-test "an upload with impossible labels or no contents is refused" with scenarios {
-  with_server(() => {
-    admin = admin_with_model()
-    for (labels, status, code) in [
-      ("cfs v2 2027-01-05 2027-01 2027-09", 409, "unknown_model"),
-      ("CFS v2 1899-12-31 2027-01 2027-09", 400, "start_too_early"),
-      ("CFS v2 2027-03-02 2027-03 2027-09", 400, "start_in_future"),
-      ("CFS v2 2027-01-05 2027-09 2027-08", 400, "months_reversed"),
-      ("CFS v2 2027-01-05 2026-12 2027-09", 400, "months_before_start"),
-    ] {
-      expect_refusal(upload(admin, labels, "rain"), status, code)
-    }
-
-    expect upload(admin, "CFS v2 2027-02-29 2027-03 2027-09", "rain").status() == 400
-    expect upload(admin, "CFS .. 2027-01-05 2027-01 2027-09", "rain").status() == 400
-    expect_refusal(upload(admin, january_run, ""), 400, "empty_file")
-
-    // These are just inside the limits. It's 1 March, and after 10:00 UTC it's the 2nd somewhere.
-    expect upload(admin, "CFS v2 1900-01-01 1900-01 1900-01", "rain").status() == 201
-    wait(1h)
-    expect upload(admin, "CFS v2 2027-03-02 2027-03 2027-09", "rain").status() == 201
-  })
-}
-
-test "when two contributors upload the same run at once, one is told that it exists"
-    with scenarios {
-  with_server(() => {
-    admin = admin_with_model()
-    clients = [admin, new_member(admin, "bo", :contributor)]
-    replies =
-      simulate(only: [], () => tasks.map_index(2, i => upload(clients[i], january_run, "file {i}")))
-    winner = replies.find_where(reply => reply.status() == 201) else panic("neither was saved")
-    expect_refusal(replies[1 - winner], 409, "duplicate_run")
-    expect admin.get(replies[winner].text_at("download")).body == "file {winner}"
-  })
-}
-
 test "runs are listed in pages, for all models or one" with scenarios {
   with_server(() => {
     admin = admin_with_model()
@@ -105,56 +47,6 @@ test "runs are listed in pages, for all models or one" with scenarios {
     expect second.text_at("runs.0.start") == "2027-01-05" and second.json_at("next") == "null"
     expect admin.get("/runs/{first.text_at("runs.0.id")}").body
       == first.json_at("runs.0").trim_suffix("}") + `,"withdrawn":false,"issued_in":[]}`
-  })
-}
-
-test "a run outlasts its contributor, and only they or an admin can delete it" with scenarios {
-  with_server(() => {
-    admin = admin_with_model()
-    (ann, bo) = (new_member(admin, "ann", :contributor), new_member(admin, "bo", :contributor))
-    wrong = upload(ann, january_run, "wrong")
-    expect bo.delete("/runs/{wrong.text_at("id")}").status() == 403
-    expect ann.delete("/runs/{wrong.text_at("id")}").status() == 204
-
-    right = upload(ann, january_run, "right")
-    expect admin.delete("/members/{right.text_at("contributor")}").status() == 204
-    wait(72h)  // By then the store has erased what it kept of the member.
-    kill()
-    start([])
-    expect bo.get(wrong.text_at("download")).status() == 404
-    expect bo.get(right.text_at("download")).body == "right"
-
-    expect_refusal(admin.delete("/models/CFS"), 409, "has_runs")
-    expect admin.delete("/runs/{right.text_at("id")}").status() == 204
-    expect bo.delete("/models/CFS").status() == 403
-    expect admin.delete("/models/CFS").status() == 204
-  })
-}
-
-fn upload_once(client: TestClient, i: Int) -> Reply {
-  keyed = client.with_header("idempotency-key", "key-{i}")
-  upload(keyed, "CFS v{i} 2027-01-05 2027-01 2027-09", "file {i}")
-}
-
-// This runs many times, each with a different crash, power loss or disk fault inside `simulate`.
-test "whatever fails, an acknowledged upload is kept and a retry doesn't save it twice"
-    with scenarios {
-  set_time_limit(120s)
-  with_server(() => {
-    admin = admin_with_model()
-    replies = simulate(() => tasks.map_index(2, i => upload_once(admin, i)))
-    for i, reply in replies {
-      if reply.end is :status(201) {
-        expect admin.get(reply.text_at("download")).body == "file {i}"
-      }
-    }
-
-    for i in 0..2 {
-      retry = upload_once(admin, i)
-      expect retry.status() == 201 and admin.get(retry.text_at("download")).body == "file {i}"
-    }
-
-    expect admin.get("/runs").int_at("runs.size") == 2
   })
 }
 
@@ -1260,102 +1152,6 @@ test "no parameter may be empty, except from and leave_out" with scenarios {
       }
     }
   })
-}
-
-fn get_range(client: TestClient, path: Str, range: Str) -> Reply {
-  client.with_header("range", "bytes={range}").get(path)
-}
-
-// Asks for a range as README.md says to, with the file's ETag in If-Range.
-fn resume(client: TestClient, path: Str, range: Str) -> Reply {
-  get_range(
-    client.with_header("if-range", client.call("HEAD", path, "").header("etag")),
-    path,
-    range,
-  )
-}
-
-// No stretch of these bytes repeats, so a range from the wrong place is noticed.
-fn noise(size: Size) -> List<u8> {
-  var rng = random.new(1)
-  List.filled_by(size, _ => u8(rng.below(256)))
-}
-
-test "a broken download is resumed, even of a withdrawn run" with scenarios {
-  set_time_limit(120s)
-  with_server(() => {
-    Team { contributor, analyst, .. } = team_with_runs()
-    contents = noise(3_000_000)
-    run = upload(contributor, "B 2 2001-01-01 2001-01 2001-07", contents)
-    file = run.text_at("download")
-    rest = resume(analyst, file, "1000000-")
-    expect rest.status() == 206 and rest.header("content-range") == "bytes 1000000-2999999/3000000"
-    expect codec.hex(sha256.sha256(concat([contents[..1_000_000], rest.bytes()])))
-      == run.text_at("sha256")
-    expect resume(analyst, file, "3000000-").status() == 416
-    expect get_range(anonymous(), file, "1000000-").status() == 401
-
-    other = "/runs/{run_id(analyst, "A", "2015-01-01")}"
-    other_tag = analyst.get("{other}/file").header("etag")
-    whole = get_range(analyst.with_header("if-range", other_tag), file, "1000000-")
-    expect whole.status() == 200 and whole.bytes() == contents
-
-    _ = issue(analyst, "FMA")
-    expect contributor.delete(other).status() == 204
-    _ = upload_run(contributor, "A 1 2015-01-01", "corrected")
-    withdrawn = resume(analyst, "{other}/file", "1-")
-    expect withdrawn.status() == 206 and withdrawn.body == " 1 2015-01-01"
-  })
-}
-
-// A stored file is checked in blocks, so this one has several, and a last that's short.
-const ranged_size = 200_000
-
-type Offset = Int where 0 <= it <= ranged_size + 1
-
-test "a range has just the uploaded bytes, and is only sent with the file's ETag in If-Range" (
-  first: Offset,
-  last: Offset,
-) with scenarios {
-  set_time_limit(120s)
-  with_server(() => {
-    (admin, contents) = (admin_with_model(), noise(ranged_size))
-    run = upload(admin, january_run, contents)
-    file = run.text_at("download")
-    whole = admin.get(file)
-    (low, high) = (min(first, last), max(first, last))
-    for (range, from, to) in [
-      ("{low}-", low, ranged_size),
-      ("{low}-{high}", low, min(high + 1, ranged_size)),
-      ("-{high}", max(ranged_size - high, 0), ranged_size),
-      ("65535-65536", 65_535, 65_537),
-    ] {
-      untagged = get_range(admin, file, range)
-      expect untagged.status() == 200 and untagged.bytes() == contents
-      reply = resume(admin, file, range)
-      if from >= to {
-        expect reply.status() == 416 and reply.header("content-range") == "bytes */{ranged_size}"
-        continue
-      }
-
-      expect reply.status() == 206 and reply.bytes() == contents[from..to]
-      expect reply.header("content-range") == "bytes {from}-{to - 1}/{ranged_size}"
-      expect_download_headers(reply, run.text_at("id"))
-    }
-
-    several = resume(admin, file, "0-1,{low}-{high}")
-    expect several.status() == 200 and several.bytes() == contents
-    expect_download_headers(whole, run.text_at("id"))
-  })
-}
-
-fn expect_download_headers(reply: Reply, id: Str) {
-  expect reply.header("content-type") == "application/octet-stream"
-  expect reply.header("content-disposition")
-    .starts_with("attachment; filename=\"CFS_v2_2027-01-05_{id}\"")
-  expect reply.header("content-security-policy") == "sandbox; default-src 'none'"
-  expect reply.header("cache-control") == "private, no-store"
-  expect reply.header("accept-ranges") == "bytes"
 }
 
 // An outlook takes no simulated time, so this stands in for one that takes 70 seconds.

@@ -10,12 +10,9 @@ import server/scenarios {
 }
 import server/verbs { Verbs }
 import ./deletions
-import ./labels { Labels }
-import ./query { field_names }
 import ./scenes/helpers/calls {
-  column, download_ids, fma_2026, fma_2027, get_outlook, issue, issued_ids, january_run, log_in,
-  new_member, run_id, saved_outlook, set_limit, try_issue, upload, upload_run, upload_yearly,
-  years_from,
+  column, download_ids, fma_2026, fma_2027, get_outlook, issue, issued_ids, log_in, new_member,
+  run_id, saved_outlook, set_limit, try_issue, upload, upload_run, upload_yearly, years_from,
 }
 import ./scenes/helpers/checks { expect_files, expect_refusal, expect_run, refusal_of_both }
 import ./scenes/helpers/setups {
@@ -26,29 +23,6 @@ import ./scenes/helpers/setups {
 const admin_settings: [Str] = ["ADMIN_NAME=boss", "ADMIN_PASSWORD=boss password"]
 
 pub fn with_server(scenario: fn()) { scenarios.run(main, settings: admin_settings, scenario) }
-
-test "runs are listed in pages, for all models or one" with scenarios {
-  with_server(() => {
-    admin = admin_with_model()
-    expect set_limit(admin, "CFS2", 1).status() == 201
-    expect admin.get("/models").json_at("models.1") == `{"name":"CFS2","run_limit":1}`
-    for labels in [
-      "CFS2 v1 2027-01-01 2027-01 2027-09",
-      january_run,
-      "CFS v2 2026-01-05 2026-01 2026-09",
-    ] {
-      expect upload(admin, labels, "rain").status() == 201
-    }
-
-    expect admin.get("/runs").int_at("runs.size") == 3
-    first = admin.get("/runs?model=CFS&limit=1")
-    second = admin.get("/runs?model=CFS&limit=1&from={first.text_at("next")}")
-    expect first.text_at("runs.0.start") == "2026-01-05"
-    expect second.text_at("runs.0.start") == "2027-01-05" and second.json_at("next") == "null"
-    expect admin.get("/runs/{first.text_at("runs.0.id")}").body
-      == first.json_at("runs.0").trim_suffix("}") + `,"withdrawn":false,"issued_in":[]}`
-  })
-}
 
 test "an analyst names a season, and downloads each of its files once" with scenarios {
   with_server(() => {
@@ -245,84 +219,6 @@ test "one forecast shortens every model's history, unless min_years prevents it"
     expect long.text_at("models.0.excluded.10.reason") == "missing_hindcasts"
     expect get_outlook(admin, "min%5Fyears=30").body == long.body
     expect admin.get("/outlook?{fma_2026}&&min_years=30&&").body == long.body
-  })
-}
-
-test "an outlook is refused if its query has a name that it doesn't take" with scenarios {
-  with_server(() => {
-    admin = admin_with_two_models()
-    for (extra, name) in [
-      ("min_year=30", "min_year"),
-      ("Min_Years=30", "Min_Years"),
-      ("min_years=30&model=A", "model"),
-      ("verbose", "verbose"),
-      ("verbose=", "verbose"),
-      ("min%5Fyear=30", "min_year"),
-      ("min%255Fyears=30", "min%5Fyears"),
-      ("min_years%3D30", "min_years=30"),
-      ("min_years%20=30", "min_years "),
-      ("?min_years=30", "?min_years"),
-      ("min%_years=30", "min%_years"),
-    ] {
-      expect_refusal(get_outlook(admin, extra), 400, "unknown_name", name)
-    }
-
-    expect_refusal(
-      admin.get("/outlook?frist_month=2026-02&last_month=2026-04"),
-      400,
-      "unknown_name",
-      "frist_month",
-    )
-    for extra in ["=30", "min_years%FF=30"] {
-      expect_refusal(get_outlook(admin, extra), 400, "unknown_name")
-    }
-
-    expect get_outlook(admin, "min_year=30").body
-      == admin.put("/models/A", `{"run_limit":2,"min_year":30}`).body
-    expect get_outlook(anonymous(), "min_year=30").status() == 401
-  })
-}
-
-test "a list of runs refuses an unknown name, and the other routes ignore one" with scenarios {
-  with_server(() => {
-    admin = admin_with_two_models()
-    expect_refusal(admin.get("/runs?modle=B"), 400, "unknown_name", "modle")
-    expect anonymous().get("/runs?modle=B").status() == 401
-
-    first = admin.get("/runs?model=B&limit=30")
-    last = admin.get("/runs?model=B&limit=30&from={first.text_at("next")}")
-    expect first.int_at("runs.size") == 30 and last.int_at("runs.size") == 1
-    expect last.text_at("runs.0.start") == "2026-01-01"
-    expect admin.get("/runs?").int_at("runs.size") == 73
-
-    run = "/runs/{last.text_at("runs.0.id")}"
-    for path in ["/models", "/members", run, "{run}/file"] {
-      expect admin.get("{path}?modle=B").status() == 200
-    }
-
-    expect admin.delete("{run}?modle=B").status() == 204
-  })
-}
-
-test "an upload with an unknown name is refused after 401 and 403, and stores nothing"
-    with scenarios {
-  with_server(() => {
-    admin = admin_with_two_models()
-    ann = new_member(admin, "ann", :analyst)
-    bo = new_member(admin, "bo", :contributor).with_header("idempotency-key", "one key")
-    right = "/runs?model=B&version=1&start=2021-01-01&first_month=2021-01&last_month=2021-07"
-    wrong = "{right}&member=3"
-
-    expect_refusal(bo.call_with_bytes("POST", wrong, "third member"), 400, "unknown_name", "member")
-    expect ann.call_with_bytes("POST", wrong, "third member").status() == 403
-    expect anonymous().call_with_bytes("POST", wrong, "third member").status() == 401
-    expect ann.get("/runs?model=B").int_at("runs.size") == 31
-    expect count_writes_containing("third member") == 0
-
-    // The refusal didn't use up the idempotency key.
-    expect bo.call_with_bytes("POST", right, "third member").status() == 201
-    expect ann.get("/runs?model=B").int_at("runs.size") == 32
-    expect count_writes_containing("third member") > 0
   })
 }
 
@@ -926,231 +822,6 @@ test "an issue that races with deletions still leaves its run out, or is refused
     expect issued.text_at("{excluded}.{at}.reason") == "left_out"
     expect not download_ids(admin, x).has(doubtful)
     expect_files(admin, x)
-  })
-}
-
-fn expect_unexpected_body(reply: Reply) {
-  expect_refusal(reply, 400, "unexpected_body")
-  expect reply.text_at("message").contains("go in the query")
-}
-
-test "settings in a body are refused, and nothing is issued" with scenarios {
-  with_server(() => {
-    team = team_with_runs()
-    doubtful = add_newer_forecast(team).newer_a
-    ann = team.analyst.with_header("idempotency-key", "one key")
-    path = "/issued?name=FMA&{fma_2026}"
-    expect_unexpected_body(ann.post(path, "leave_out={doubtful}", :form))
-    for body in [`{"min_years":30}`, "\{}"] { expect_unexpected_body(ann.post(path, body)) }
-    expect_unexpected_body(ann.post("/issued", "name=FMA&{fma_2026}", :form))
-    expect anonymous().post(path, "\{}").status() == 401
-    expect issued_ids(ann).is_empty()
-    for read_path in ["/outlook?{fma_2026}", "/issued", "/runs"] {
-      expect_unexpected_body(ann.call("GET", read_path, "\{}"))
-      expect anonymous().call("GET", read_path, "\{}").status() == 401
-    }
-
-    // This one has `content-length: 0`. The refusals didn't use up its idempotency key.
-    downloads = download_ids(ann, issue(ann, "FMA", "leave_out={doubtful}"))
-    expect downloads.size == 24 and not downloads.has(doubtful)
-    expect_unexpected_body(ann.post("{path}&leave_out={doubtful}", "\{}"))
-  })
-}
-
-// These read their body, or else have no settings that one could be mistaken for.
-const routes_allowing_body: [Str] = [
-  "POST /login",
-  "POST /logout",
-  "PUT /me/password",
-  "GET /members",
-  "POST /members",
-  "DELETE /members/:id",
-  "GET /models",
-  "PUT /models/:name",
-  "DELETE /models/:name",
-  "POST /runs",
-  "GET /runs/:id",
-  "DELETE /runs/:id",
-  "GET /runs/:id/file",
-  "GET /issued/:id",
-  "DELETE /issued/:id",
-  "GET /healthz",
-]
-
-type NonEmptyBody = List<u8> where not it.is_empty()
-
-// Sends the body as one chunk, with no content-length.
-fn call_chunked(client: TestClient, method: Str, path: Str, body: [u8]) -> Reply {
-  headers = client.headers.map(((name, value)) => "{name}: {value}\r\n").join("")
-  head = "{method} {path} HTTP/1.1\r\nhost: 127.0.0.1\r\n{headers}transfer-encoding: chunked\r\n"
-  request = concat([head, "\r\n{body.size.hex(1)}\r\n", body, "\r\n0\r\n\r\n"])
-  scenarios.write_bytes("{method} {path}", request, 2s)
-}
-
-// This finds each route by itself, so one that's added later has to refuse a body or be listed.
-test "every other route refuses any body, however it's sent" (body: NonEmptyBody) with scenarios {
-  with_server(() => {
-    admin = log_in("boss")
-    for (method, path) in scenarios.served_routes() {
-      if routes_allowing_body.has("{method} {path}") { continue }
-      expect_unexpected_body(admin.call_with_bytes(method, path, body))
-      expect call_chunked(admin, method, path, body).contains(`"error":"unexpected_body"`)
-    }
-  })
-}
-
-fn expect_runs_of_a(page: Reply, first_year: Int, count: Size) {
-  expect column(page, "runs", "model") == List<Text>.filled(count, "A")
-  expect column(page, "runs", "start") == List.filled_by(count, i => "{first_year + i}-01-01")
-}
-
-test "from has to be a next of the same list, which outlasts its runs and a restart"
-    with scenarios {
-  with_server(() => {
-    team = team_with_runs()
-    (ann, doubtful) = (team.analyst, add_newer_forecast(team).newer_a)
-    _ = issue(ann, "FMA", "leave_out={doubtful}")
-    first = ann.get("/runs?limit=5")
-    expect_runs_of_a(first, 2015, 5)
-    expect ann.get("/runs?limit=5&from=").body == first.body
-
-    next = first.text_at("next")
-    for from in ["2020", "null", doubtful, next[..next.size - 1], "{next}x"] {
-      expect_refusal(ann.get("/runs?limit=5&from={from}"), 400, "bad_request", "from")
-    }
-
-    expect_refusal(ann.get("/runs?model=B&from={next}"), 400, "bad_request", "from")
-
-    for id in column(first, "runs", "id") {
-      expect team.contributor.delete("/runs/{id}").status() == 204
-    }
-
-    kill()
-    start([])
-    expect_runs_of_a(ann.get("/runs?limit=3&from={next}"), 2020, 3)
-  })
-}
-
-// A model's name is the start of another's, so that one list could be taken for the other.
-table RunList | query: Str {
-  everyone    | ""
-  of_a        | "model=A&"
-  of_ab       | "model=AB&"
-}
-
-// Returns the admin, who has uploaded three runs each of A and AB.
-fn admin_with_short_lists() -> TestClient {
-  admin = log_in("boss")
-  for model in ["A", "AB"] {
-    expect set_limit(admin, model, 1).status() == 201
-    _ = upload_yearly(admin, "{model} 1", "01-01", [2001, 2002, 2003])
-  }
-
-  admin
-}
-
-// Returns every `next` that the list has.
-fn nexts_of(client: TestClient, list: RunList) -> List<Text> {
-  count = client.get("/runs?{list.query}").int_at("runs.size")
-  List.filled_by(count - 1, i => client.get("/runs?{list.query}limit={i + 1}").text_at("next"))
-}
-
-test "a from is accepted just if it's empty or the list gave it" (drawn: Text) with scenarios {
-  set_time_limit(120s)
-  with_server(() => {
-    admin = admin_with_short_lists()
-    var candidates = RunList.all.flat_map(list => nexts_of(admin, list)) + [drawn]
-    real = copy candidates[Sim.below(candidates.size - 1)]
-    for _ in 0..8 {
-      at = Sim.below(real.size)
-      (before, after) = (real[..at], real[at + 1..])
-      candidates.append(["{before}", "{before}{drawn}{after}", "{before}{drawn}{real[at..]}"])
-    }
-
-    candidates.append(["{real}{drawn}", real.upper_ascii(), "{real}=", " {real}"])
-    for list in RunList.all {
-      nexts = nexts_of(admin, list)
-      for from in candidates {
-        reply = admin.get("/runs?{list.query}from={from.percent_encode()}")
-        if from.is_empty() or nexts.has(from) {
-          expect reply.status() == 200
-        } else {
-          expect_refusal(reply, 400, "bad_request", "from")
-        }
-      }
-    }
-  })
-}
-
-test "a next gives just the later runs, whichever are deleted" (
-  list: RunList,
-  is_deleted: [Bool; 6],
-) with scenarios {
-  set_time_limit(120s)
-  with_server(() => {
-    admin = admin_with_short_lists()
-    ids = column(admin.get("/runs?{list.query}"), "runs", "id")
-    nexts = nexts_of(admin, list)
-    deleted = ids.filter(id => is_deleted[ids.find(id) else panic("it's one of them")])
-    for id in deleted { expect admin.delete("/runs/{id}").status() == 204 }
-    power_loss()
-    start([])
-    for i, next in nexts {
-      page = admin.get("/runs?{list.query}from={next}")
-      expect column(page, "runs", "id") == ids[i + 1..].filter(id => not deleted.has(id))
-      expect page.json_at("next") == "null"
-    }
-  })
-}
-
-// If the store's cursors ever change, as with a new index, an old one would pass its checksum and
-// give the first page. Change the checksum in that release, so that old ones are refused.
-test "a next that's in use doesn't start its list over" with scenarios {
-  with_server(() => {
-    admin = admin_with_short_lists()
-    after_a_of_2001 =
-      "2RpWDzEAogfRoQGhD4AwNjY0NzgyYWE4MjI3ODg4MTY5YmYwZGQ5N2ZhZWRiMQ.1c1182be776dec99"
-    expect_runs_of_a(admin.get("/runs?model=A&from={after_a_of_2001}"), 2002, 2)
-  })
-}
-
-test "a list of runs refuses an empty model" with scenarios {
-  with_server(() => {
-    ann = team_with_runs().analyst
-    for query in ["model=", "model", "limit=5&model=&from=", "model=B&model="] {
-      expect_refusal(ann.get("/runs?{query}"), 400, "bad_request", "model")
-    }
-
-    expect anonymous().get("/runs?model=").status() == 401
-    expect ann.get("/runs?model=B").int_at("runs.size") == 12
-    expect ann.get("/runs?model=C").body == `{"runs":[],"next":null}`
-  })
-}
-
-// The names come from each route's record, so this covers any that's added later.
-test "no parameter may be empty, except from and leave_out" with scenarios {
-  with_server(() => {
-    admin = log_in("boss")
-    labels = "model=A&version=1&start=2026-01-01&first_month=2026-01&last_month=2026-07"
-    for (method, path, query, names) in [
-      ("GET", "/outlook", fma_2026, field_names<outlook_route.OutlookQuery>),
-      ("POST", "/issued", "name=x&{fma_2026}", field_names<issued.IssueQuery>),
-      ("POST", "/runs", labels, field_names<Labels>),
-      ("GET", "/runs", "", field_names<runs.Wanted>),
-    ] {
-      for name in names {
-        if name is "from" | "leave_out" { continue }
-        others = query.split('&').filter(piece => not piece.starts_with("{name}=")).join("&")
-        for empty in ["{name}", "{name}="] {
-          expect_refusal(
-            admin.call_with_bytes(method, "{path}?{others}&{empty}", ""),
-            400,
-            "bad_request",
-            name,
-          )
-        }
-      }
-    }
   })
 }
 

@@ -4,7 +4,7 @@ import json
 import tasks
 import server/access_test { Customer }
 import server/request_search
-import server/scenarios
+import server/scenarios { anonymous }
 import server/verbs { Verbs }
 import ./deletions
 import ./scenes/helpers/calls {
@@ -63,6 +63,10 @@ fn hold_a_turn(_: http.SignedIn<Text>) {
 // This stands in for a second try at issuing that takes 40 seconds.
 fn pause_deletions(_: http.SignedIn<Text>) {
   deletions.pause_during(() => { _ = tasks.sleep(40s) })
+}
+
+test "anyone may ask whether the server is ready" with scenarios {
+  with_server(() => { expect anonymous().get("/healthz").status() == 200 })
 }
 
 // The whole server is one team, so each "customer" is just some more of its members.

@@ -85,6 +85,17 @@ test "an issued outlook stays as it was, whatever happens to runs, limits and me
   })
 }
 
+test "reading an issued outlook ignores a query and a body" {
+  with_server(() => {
+    ann = team_with_runs().analyst
+    path = "/issued/{issue(ann, "X")}"
+    issued = ann.get(path)
+    expect issued.status() == 200 and issued.int_at("outlook.downloads.size") == 24
+    expect ann.get("{path}?leave_out={run_id(ann, "A", "2026-01-01")}").body == issued.body
+    expect ann.call("GET", path, "\{}").body == issued.body
+  })
+}
+
 test "an outlook that can't be issued is refused, and nothing is saved" {
   with_server(() => {
     ann = team_with_runs().analyst
@@ -131,6 +142,19 @@ test "a repeated issue gets the first reply, even if the outlook is now empty" {
     expect repeat.status() == 201 and repeat.body == first.body
     expect_refusal(try_issue(keyed, "other", "from_year=2016"), 409, "key_reused")
     expect issued_ids(analyst) == [first.text_at("id")]
+  })
+}
+
+test "a repeated issue gets the first reply and saves nothing, even if the outlook was deleted" {
+  with_server(() => {
+    Team { admin, analyst, .. } = team_with_runs()
+    x = issue(analyst, "X")
+    keyed = analyst.with_header("idempotency-key", "one key")
+    first = try_issue(keyed, "Y")
+    expect first.status() == 201 and admin.delete("/issued/{first.text_at("id")}").status() == 204
+    repeat = try_issue(keyed, "Y")
+    expect repeat.status() == 201 and repeat.body == first.body
+    expect issued_ids(analyst) == [x]
   })
 }
 

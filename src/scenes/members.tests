@@ -6,6 +6,7 @@ import ./helpers/calls {
   add_member, column, issue, january_run, log_in, new_member, set_limit, try_issue, upload,
   upload_run,
 }
+import ./helpers/checks { expect_refusal }
 import ./helpers/setups { admin_with_model, Team, team_with_runs, upload_forecasts }
 
 with scenarios
@@ -18,6 +19,18 @@ fn everyone_in(listed: Reply) -> List<Text> {
       List.filled_by(ids.size, i => "{ids[i]} {names[i]}")
     })
     .sorted()
+}
+
+test "logging out ends that token alone, and a restart doesn't bring it back" {
+  with_server(() => {
+    (first, second) = (log_in("boss"), log_in("boss"))
+    expect first.post("/logout", "").status() == 204
+    for _ in 0..2 {
+      expect first.get("/models").status() == 401 and second.get("/models").status() == 200
+      kill()
+      start([])
+    }
+  })
 }
 
 test "a member replaces the password that the admin chose" {
@@ -67,6 +80,19 @@ test "only an admin adds members, removes them and sets limits" {
     expect admin.delete("/members/{id}").status() == 204
     expect admin.delete("/members/{id}").status() == 404
     expect cy.get("/members").status() == 401
+  })
+}
+
+test "an admin can't remove themselves, or add a member with an unknown role or a short password" {
+  with_server(() => {
+    admin = log_in("boss")
+    before = admin.get("/members")
+    expect_refusal(admin.delete("/members/{before.text_at("members.0.id")}"), 409, "is_self")
+    owner = `{"name":"cy","password":"cy password","role":"owner"}`
+    expect_refusal(admin.post("/members", owner), 400, "bad_request", "role")
+    short = `{"name":"cy","password":"k3#vq9z","role":"analyst"}`
+    expect_refusal(admin.post("/members", short), 400, "bad_password")
+    expect admin.get("/members").body == before.body and before.json_at("removed") == "[]"
   })
 }
 

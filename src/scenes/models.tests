@@ -2,7 +2,7 @@
 import tasks
 import server/scenarios { anonymous, kill, start }
 import /src/main { with_server }
-import ./helpers/calls { january_run, log_in, set_limit, upload }
+import ./helpers/calls { column, january_run, log_in, set_limit, upload }
 import ./helpers/setups { admin_with_model }
 
 with scenarios
@@ -20,6 +20,15 @@ test "an admin registers a model, which survives a crash" {
     start([])
     changed = set_limit(admin, "CFS", 3)
     expect changed.status() == 200 and changed.int_at("run_limit") == 3
+  })
+}
+
+test "models are listed by name, and an unknown one can't be deleted" {
+  with_server(() => {
+    admin = log_in("boss")
+    for model in ["B", "A"] { expect set_limit(admin, model, 1).status() == 201 }
+    expect admin.delete("/models/Z").status() == 404
+    expect column(admin.get("/models"), "models", "name") == ["A", "B"]
   })
 }
 

@@ -7,7 +7,8 @@ import ./helpers/calls {
   column, fma_2026, fma_2027, get_outlook, log_in, new_member, set_limit, upload, upload_run,
   upload_yearly, years_from,
 }
-import ./helpers/setups { admin_with_model, admin_with_two_models }
+import ./helpers/checks { expect_refusal }
+import ./helpers/setups { admin_with_model, admin_with_two_models, team_with_runs }
 
 with scenarios
 
@@ -123,6 +124,19 @@ test "an outlook needs ten years unless the analyst says otherwise" {
   })
 }
 
+test "an outlook with too few years is empty, and gives every run a reason" {
+  with_server(() => {
+    outlook = get_outlook(team_with_runs().analyst, "from_year=2020&to_year=2025")
+    expect outlook.status() == 200
+    expect outlook.json_at("years") == "[]" and outlook.json_at("downloads") == "[]"
+    for model in 0..2 {
+      expect column(outlook, "models.{model}.excluded", "reason")
+        == List<Text>.filled(11, "no_forecast") + ["too_few_years"]
+      expect outlook.text_at("models.{model}.excluded.11.start") == "2026-01-01"
+    }
+  })
+}
+
 test "one forecast shortens every model's history, unless min_years prevents it" {
   with_server(() => {
     admin = admin_with_two_models()
@@ -185,6 +199,10 @@ test "an impossible season or range of years is refused" {
     ] {
       expect admin.get("/outlook?{query}").status() == 400
     }
+
+    expect_refusal(get_outlook(admin, "from_year=2020&to_year=2019"), 400, "years_reversed")
+    thirteen_months = "first_month=2026-02&last_month=2027-02"
+    expect_refusal(get_outlook(admin, season: thirteen_months), 400, "bad_season")
   })
 }
 

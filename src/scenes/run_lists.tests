@@ -2,7 +2,9 @@
 import sim
 import server/scenarios { anonymous, kill, power_loss, Reply, start, TestClient }
 import /src/main { with_server }
-import ./helpers/calls { column, issue, january_run, log_in, set_limit, upload, upload_yearly }
+import ./helpers/calls {
+  column, issue, january_run, log_in, run_id, set_limit, upload, upload_yearly,
+}
 import ./helpers/checks { expect_refusal }
 import ./helpers/setups { add_newer_forecast, admin_with_model, team_with_runs }
 
@@ -57,6 +59,23 @@ test "runs are listed in pages, for all models or one" {
     expect second.text_at("runs.0.start") == "2027-01-05" and second.json_at("next") == "null"
     expect admin.get("/runs/{first.text_at("runs.0.id")}").body
       == first.json_at("runs.0").trim_suffix("}") + `,"withdrawn":false,"issued_in":[]}`
+  })
+}
+
+test "a page has 1 to 1,000 runs, and a next only if more are left" {
+  with_server(() => {
+    ann = team_with_runs().analyst
+    for limit in ["0", "1001", "x"] {
+      expect_refusal(ann.get("/runs?limit={limit}"), 400, "bad_request", "limit")
+    }
+
+    for limit in [24, 1_000] {
+      whole = ann.get("/runs?limit={limit}")
+      expect whole.int_at("runs.size") == 24 and whole.json_at("next") == "null"
+    }
+
+    last = ann.get("/runs?from={ann.get("/runs?limit=23").text_at("next")}")
+    expect column(last, "runs", "id") == [run_id(ann, "B", "2026-01-01")]
   })
 }
 

@@ -4,7 +4,7 @@ import server/scenarios { kill, Reply, start, TestClient, wait }
 import /src/main { with_server }
 import ./helpers/calls { january_run, new_member, upload }
 import ./helpers/checks { expect_refusal }
-import ./helpers/setups { admin_with_model }
+import ./helpers/setups { admin_with_model, team_with_runs }
 
 with scenarios
 
@@ -67,6 +67,22 @@ test "whatever fails, an acknowledged upload is kept and a retry doesn't save it
     }
 
     expect admin.get("/runs").int_at("runs.size") == 2
+  })
+}
+
+test "a repeated upload gets the first reply and stores nothing, even if the run was deleted" {
+  with_server(() => {
+    (bo, labels) = (team_with_runs().contributor, "A 2 2001-01-01 2001-01 2001-07")
+    keyed = bo.with_header("idempotency-key", "one key")
+    first = upload(keyed, labels, "rain")
+    id = first.text_at("id")
+    expect bo.delete("/runs/{id}").status() == 204
+    repeat = upload(keyed, labels, "rain")
+    expect repeat.status() == 201 and repeat.body == first.body
+    expect bo.get("/runs/{id}").status() == 404 and bo.get("/runs").int_at("runs.size") == 24
+
+    again = upload(bo.with_header("idempotency-key", "another key"), labels, "rain")
+    expect again.status() == 201 and again.text_at("id") != id
   })
 }
 

@@ -8,15 +8,12 @@ import server/verbs { Verbs }
 import ./deletions
 import ./draft { Draft, draft_of }
 import ./labels { Name }
-import ./leave_out { are_all_runs, unknown_run }
-import ./outlook_route { in_turn, outlook_limits, OutlookQuery }
+import ./leave_out { unknown_run }
+import ./outlook_request { in_turn, outlook_limits, OutlookQuery }
 import ./packing { decompress }
 import ./query { read_query, refuse_settings }
-import ./reply { respond }
 import ./roles { check_role }
-import ./season { Season }
 import ./state { database, Issued, max_issued, State }
-import ./years { YearsWanted }
 
 pub fn add_routes(edit router: http.Router<Text>) {
   router.read("GET /issued", list)
@@ -54,23 +51,14 @@ pub data IssueQuery is http.Query { name: Name, outlook: Flat<OutlookQuery> }
 // deletions wait.
 fn issue(member: SignedIn<Text>, request: Request, unread: Later<IssueQuery>) -> Response {
   query = read_query(request, unread)
-  (season, wanted, leave_out) = query.outlook.value.validate()
+  asked = query.outlook.value.validate()
   in_turn(() => {
-    save(member, request, query, work_out(request, season, wanted, leave_out)) catch e {
+    save(member, request, query, asked.work_out(request, Clock.now(), draft_of)) catch e {
       if e.status != 429 or e.code != "busy" { fail e }
       deletions.pause_during(
-        () => save(member, request, query, work_out(request, season, wanted, leave_out))
+        () => save(member, request, query, asked.work_out(request, Clock.now(), draft_of))
       )
     }
-  })
-}
-
-// Returns none if `leave_out` has an id that isn't a run's.
-fn work_out(request: Request, season: Season, wanted: YearsWanted, leave_out: Set<Text>) -> Draft? {
-  today = time.date(Clock.now())
-  database.read(request, state => {
-    if not are_all_runs(state, leave_out) { return none }
-    some(draft_of(respond(state, season, wanted, leave_out, today)))
   })
 }
 

@@ -7,6 +7,7 @@ import server/request_search
 import server/scenarios { anonymous }
 import server/verbs { Verbs }
 import ./deletions
+import ./outlook_request { in_turn }
 import ./scenes/helpers/calls {
   fma_2027, get_outlook, issue, log_in, new_member, set_limit, upload_yearly,
 }
@@ -57,7 +58,7 @@ fn add_slow_routes(edit router: http.Router<Text>) {
 
 // An outlook takes no simulated time, so this stands in for one that takes 70 seconds.
 fn hold_a_turn(_: http.SignedIn<Text>) {
-  outlook_route.in_turn(() => { _ = tasks.sleep(70s) })
+  in_turn(() => { _ = tasks.sleep(70s) })
 }
 
 // This stands in for a second try at issuing that takes 40 seconds.

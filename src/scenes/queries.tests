@@ -3,7 +3,7 @@ import server/scenarios { anonymous, count_writes_containing, Reply, TestClient 
 import /src/main { with_server }
 import /src/issued
 import /src/labels { Labels }
-import /src/outlook_route
+import /src/outlook_request
 import /src/query { field_names }
 import /src/runs
 import ./helpers/calls {
@@ -110,7 +110,7 @@ test "no parameter may be empty, except from and leave_out" {
     admin = log_in("boss")
     labels = "model=A&version=1&start=2026-01-01&first_month=2026-01&last_month=2026-07"
     for (method, path, query, names) in [
-      ("GET", "/outlook", fma_2026, field_names<outlook_route.OutlookQuery>),
+      ("GET", "/outlook", fma_2026, field_names<outlook_request.OutlookQuery>),
       ("POST", "/issued", "name=x&{fma_2026}", field_names<issued.IssueQuery>),
       ("POST", "/runs", labels, field_names<Labels>),
       ("GET", "/runs", "", field_names<runs.Wanted>),

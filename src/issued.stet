@@ -4,16 +4,16 @@ import format { Flat }
 import json { Json }
 import time { YearMonth }
 import server/http { Later, Request, Response, SignedIn, Staff }
+import server/saved_state { Tx }
 import server/verbs { Verbs }
 import ./deletions
 import ./draft { Draft, draft_of }
 import ./labels { Name }
-import ./leave_out { unknown_run }
-import ./outlook_request { in_turn, outlook_limits, OutlookQuery }
+import ./outlook_request { in_turn, outlook_limits, OutlookQuery, OutlookRequest }
 import ./packing { decompress }
 import ./query { read_query, refuse_settings }
 import ./roles { check_role }
-import ./state { database, Issued, max_issued, State }
+import ./state { database, Issued, max_issued, SavedOutlook, State }
 
 pub fn add_routes(edit router: http.Router<Text>) {
   router.read("GET /issued", list)
@@ -46,56 +46,68 @@ fn summarize(id: Str, issued: Issued) -> Summary {
 
 pub data IssueQuery is http.Query { name: Name, outlook: Flat<OutlookQuery> }
 
+// How a try at issuing ends, unless it's refused. It's out of date if one of the outlook's runs was
+// deleted or withdrawn before it could be saved.
+type Attempt = issued(Response) | out_of_date
+
 // An outlook can take many seconds, and every other write waits for a change. So it's worked out
-// first, and then saved. If one of its runs is deleted in between, it's worked out once more, while
-// deletions wait.
+// first, and then saved. If it's out of date by then, it's tried once more, while deletions wait.
 fn issue(member: SignedIn<Text>, request: Request, unread: Later<IssueQuery>) -> Response {
   query = read_query(request, unread)
   asked = query.outlook.value.validate()
   in_turn(() => {
-    save(member, request, query, asked.work_out(request, Clock.now(), draft_of)) catch e {
-      if e.status != 429 or e.code != "busy" { fail e }
-      deletions.pause_during(
-        () => save(member, request, query, asked.work_out(request, Clock.now(), draft_of))
-      )
+    if try_to_issue(member, request, query, asked) is :issued(reply) { return reply }
+    match deletions.pause_during(() => try_to_issue(member, request, query, asked)) {
+      :issued(reply) => reply
+      :out_of_date => fail deletions.busy()
     }
   })
 }
 
-// `unknown_run` and every 409 come from inside the write, so that a repeat gets its first reply
-// whatever has changed.
-fn save(
+// Every refusal comes from inside the write, so that a repeat gets its first reply whatever has
+// changed.
+fn try_to_issue(
   member: SignedIn<Text>,
   request: Request,
   query: IssueQuery,
-  worked_out: Draft?,
-) -> Response {
-  OutlookQuery { first_month, last_month, min_years, from_year, to_year, .. } = query.outlook.value
-  database.write(request, member, (state, tx) => {
-    draft = worked_out else fail unknown_run()
-    check_room(state, query.name)
+  asked: OutlookRequest,
+) -> Attempt {
+  draft: Draft = asked.work_out(request, Clock.now(), draft_of) else :unknown_run
+  reply = database.write(request, member, (state, tx) => {
+    if draft is not :unknown_run { check_room(state, query.name) }  // A 400 comes before any 409.
     outlook = draft.outlook()
     if not outlook.run_ids.all(run_id => state.is_current(run_id)) {
-      tx.rollback()  // This lets the request make another write.
-      fail deletions.busy()
+      // The store only lets the request write again after a rollback and a failure. This failure
+      // is caught just below, so no client gets it.
+      tx.rollback()
+      fail error.conflict(code: "out_of_date")
     }
 
-    id = tx.new_id()
-    issued = Issued {
-      name: query.name,
-      issued_by: tx.user_id,
-      issued_at: tx.now,
-      first_month,
-      last_month,
-      min_years,
-      from_year,
-      to_year,
-    }
+    http.json_of(201, save(edit state, edit tx, query, outlook))
+  }) catch error.Error { code: "out_of_date", .. } {
+    return :out_of_date
+  }
 
-    state.issued.insert(id, issued)
-    state.outlooks.insert(id, outlook)
-    http.json_of(201, summarize(id, issued))
-  })
+  :issued(reply)
+}
+
+fn save(edit state: State, edit tx: Tx, query: IssueQuery, take outlook: SavedOutlook) -> Summary {
+  OutlookQuery { first_month, last_month, min_years, from_year, to_year, .. } = query.outlook.value
+  id = tx.new_id()
+  issued = Issued {
+    name: query.name,
+    issued_by: tx.user_id,
+    issued_at: tx.now,
+    first_month,
+    last_month,
+    min_years,
+    from_year,
+    to_year,
+  }
+
+  state.issued.insert(id, issued)
+  state.outlooks.insert(id, outlook)
+  summarize(id, issued)
 }
 
 fn check_room(state: State, name: Str) {

@@ -7,7 +7,7 @@ import ./archive { Archive, is_hindcast }
 import ./exclusions { Exclusion, exclusions_from, Reason }
 import ./outlook { assemble, Contribution, Outlook }
 import ./pairing { is_forecast, is_paired, Pairing, run_ids, uses_run }
-import ./runs { RunResponse }
+import ./run_response { describe_run, RunResponse }
 import ./season { covers_whole_season, has_ended, Season }
 import ./state { State }
 import ./stored { stored_archive, stored_limits }
@@ -279,6 +279,6 @@ fn downloads(state: State, parts: [Contribution]) -> List<RunResponse> {
   }
 
   ids.keys().map(id => {
-    runs.describe(id, state.uploads.get(id) else panic("the run came from this state"))
+    describe_run(id, state.uploads.get(id) else panic("the run came from this state"))
   })
 }

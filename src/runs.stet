@@ -2,7 +2,6 @@
 import error
 import format { Flat }
 import json { Json }
-import time { Date, YearMonth }
 import server/attachments
 import server/http { Later, Request, Response, SignedIn }
 import server/rules
@@ -12,6 +11,7 @@ import ./labels { Labels, Name }
 import ./paging { cursor_in, next_for }
 import ./query { read_query, read_upload_query }
 import ./roles { check_role, Contributor, Role }
+import ./run_response { describe_run, RunResponse }
 import ./state { database, identity, max_runs, State, Upload }
 
 const max_file_bytes = 16 << 30
@@ -26,51 +26,6 @@ pub fn add_routes(edit router: http.Router<Text>) {
   router.with(http.Options { max_body: max_file_bytes, stream_body: true }, group => {
     group.write_stream("POST /runs", receive)
   })
-}
-
-pub data RunResponse is Json {
-  id: Text,
-  model: Text,
-  version: Text,
-  start: Date,
-  first_month: YearMonth,
-  last_month: YearMonth,
-  size: Int,
-  sha256: Text,
-  contributor: Text,
-  uploaded_at: Moment,
-  download: Text,
-}
-
-pub spec fn RunResponse.shows(self, upload: Upload) -> Bool {
-  Upload { labels, file, .. } = upload
-  @model == labels.model
-    and @version == labels.version
-    and @start == labels.start
-    and @first_month == labels.first_month
-    and @last_month == labels.last_month
-    and @size == file.blob.size
-    and @sha256 == file.sha256
-    and @download == "/runs/{@id}/file"
-}
-
-pub fn describe(id: Str, upload: Upload) -> RunResponse {
-  claim result.id == id and result.shows(upload)
-
-  Labels { model, version, start, first_month, last_month } = upload.labels
-  RunResponse {
-    id,
-    model,
-    version,
-    start,
-    first_month,
-    last_month,
-    size: upload.file.blob.size,
-    sha256: upload.file.sha256,
-    contributor: upload.contributor,
-    uploaded_at: upload.uploaded_at,
-    download: "/runs/{id}/file",
-  }
 }
 
 fn check_new_run(state: State, labels: Labels, now: Moment) {
@@ -115,7 +70,7 @@ fn receive(
       id = tx.new_id()
       upload = Upload { labels, file, contributor: tx.user_id, uploaded_at: tx.now }
       state.uploads.insert(id, upload)
-      http.json_of(201, describe(id, upload))
+      http.json_of(201, describe_run(id, upload))
     },
   )
 }
@@ -151,7 +106,7 @@ fn list(_: SignedIn<Text>, request: Request, query: Later<Wanted>) -> RunsRespon
   database.read(request, state => {
     var rows = state.uploads.all_by(it => it.identity)
     if wanted.model is some(model) { rows = rows.under(model) }
-    page = rows.page(start, wanted.limit, (id, upload) => describe(id, upload))
+    page = rows.page(start, wanted.limit, (id, upload) => describe_run(id, upload))
     RunsResponse { runs: page.items, next: page.next.map(cursor => next_for(wanted.model, cursor)) }
   })
 }
@@ -162,7 +117,7 @@ fn show(_: SignedIn<Text>, request: Request, id: Str) -> RunStatus {
   database.read(request, state => {
     upload = error.found(state.uploads.get(id))
     RunStatus {
-      run: Flat(describe(id, upload)),
+      run: Flat(describe_run(id, upload)),
       withdrawn: upload.is_withdrawn,
       issued_in: state.issued_in(id),
     }

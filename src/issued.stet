@@ -11,7 +11,7 @@ import ./draft { Draft, draft_of }
 import ./labels { Name }
 import ./outlook_request { in_turn, outlook_limits, OutlookQuery, OutlookRequest }
 import ./packing { decompress }
-import ./query { read_query, refuse_settings }
+import ./query { read_query_without_body, refuse_settings }
 import ./roles { check_role }
 import ./state { database, Issued, max_issued, SavedOutlook, State }
 
@@ -53,7 +53,7 @@ type Attempt = issued(Response) | out_of_date
 // An outlook can take many seconds, and every other write waits for a change. So it's worked out
 // first, and then saved. If it's out of date by then, it's tried once more, while deletions wait.
 fn issue(member: SignedIn<Text>, request: Request, unread: Later<IssueQuery>) -> Response {
-  query = read_query(request, unread)
+  query = read_query_without_body(request, unread)
   asked = query.outlook.value.validate()
   in_turn(() => {
     if try_to_issue(member, request, query, asked) is :issued(reply) { return reply }

@@ -11,7 +11,7 @@ type Choice = Int where 0 <= it <= 2
 
 type MonthsAfterOctober = Int where 0 <= it <= 4
 
-// Runs that start on the same day of several years. Bit n of `years` leaves out the run for the
+// Runs that start on the same day of several years. Bit n of `years` drops the run for the
 // summer that begins in 2020 + n.
 data Series {
   model: Choice,

@@ -103,7 +103,7 @@ pub fn newest_usable(archive: Archive, model: Str, limit: Size, years: [Int]) ->
   chosen
 }
 
-// A usable forecast is left out only if the limit is filled by newer ones.
+// A usable forecast is passed over only if the limit is filled by newer ones.
 pub spec fn misses_nothing(
   archive: Archive,
   model: Str,

@@ -7,20 +7,20 @@ import server/http { Later, Request }
 
 pub const field_names<T: http.Query>: [Str] = format.names_of<T, http.InQuery>()
 
-// Fails with 400 if there's a body, or the query has a name that isn't one of T's fields. Those are
-// checked first, so that the mistake itself is reported, and not a required field that it left out.
+// Fails with 400 if the query has a name that isn't one of T's fields. That's checked first, so
+// that a misspelled name is reported, and not the required field that then seems to be missing.
 pub fn read_query<T: http.Query + Owned + http.Input>(request: Request, unread: Later<T>) -> T {
-  refuse_body(request)
-  read_upload_query(request, unread)
+  check_names(request, field_names<T>)
+  unread.read()
 }
 
-// Like `read_query`, for a route whose body is a file.
-pub fn read_upload_query<T: http.Query + Owned + http.Input>(
+// For a route that takes no body. Fails with 400 if there is one, before it looks at the query.
+pub fn read_query_without_body<T: http.Query + Owned + http.Input>(
   request: Request,
   unread: Later<T>,
 ) -> T {
-  check_names(request, field_names<T>)
-  unread.read()
+  refuse_body(request)
+  read_query(request, unread)
 }
 
 // Fails with 400 if there's a body, or the query has any name at all.

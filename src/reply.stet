@@ -17,11 +17,11 @@ pub data OutlookResponse is Json {
   first_month: YearMonth,
   last_month: YearMonth,
   years: List<Int>,
-  models: List<ModelResponse>,
+  models: List<ContributionResponse>,
   downloads: List<RunResponse>,
 }
 
-data ModelResponse {
+data ContributionResponse {
   name: Text,
   run_limit: Int,
   forecasts: List<ForecastResponse>,
@@ -97,7 +97,7 @@ pub fn respond(
   archive = stored_archive(state, season, leave_out)
   outlook = assemble(archive, stored_limits(state), wanted.in_the_past(season, today))
   (years, parts) = (outlook.years, outlook.contributions)
-  models = parts.map(part => describe_model(archive, part, years))
+  models = parts.map(part => describe_contribution(archive, part, years))
   prove every i in 0..models.size {
     every forecast in models[i].forecasts {
       forecast.is_sound(state, models[i].name, season, years)
@@ -130,7 +130,7 @@ spec fn OutlookResponse.shows(self, archive: Archive, outlook: Outlook) -> Bool 
     }
 }
 
-spec fn ModelResponse.shows(self, part: Contribution, years: [Int]) -> Bool {
+spec fn ContributionResponse.shows(self, part: Contribution, years: [Int]) -> Bool {
   @name == part.model
     and @run_limit == part.run_limit
     and @forecasts.size == part.pairings.size
@@ -178,7 +178,7 @@ spec fn ExclusionResponse.shows(self, exclusion: Exclusion) -> Bool {
     and if @reason is :missing_hindcasts { @missing_years == exclusion.missing_years }
 }
 
-spec fn ModelResponse.gives_true_reasons(
+spec fn ContributionResponse.gives_true_reasons(
   self,
   archive: Archive,
   part: Contribution,
@@ -191,13 +191,13 @@ spec fn ModelResponse.gives_true_reasons(
   }
 }
 
-spec fn ModelResponse.selects(self, id: Str) -> Bool {
+spec fn ContributionResponse.selects(self, id: Str) -> Bool {
   any forecast in @forecasts {
     forecast.id == id or any hindcast in forecast.hindcasts { hindcast.id == id }
   }
 }
 
-spec fn ModelResponse.excludes(self, id: Str) -> Bool {
+spec fn ContributionResponse.excludes(self, id: Str) -> Bool {
   any run in @excluded { run.id == id }
 }
 
@@ -205,7 +205,11 @@ spec fn is_stored(state: State, file: RunResponse) -> Bool {
   state.uploads.row(file.id) is some(upload) and file.shows(upload)
 }
 
-fn describe_model(archive: Archive, part: Contribution, years: [Int]) -> ModelResponse {
+fn describe_contribution(
+  archive: Archive,
+  part: Contribution,
+  years: [Int],
+) -> ContributionResponse {
   proved require part.is_sound(archive, years)
   claim result.shows(part, years)
   claim result.gives_true_reasons(archive, part, years)
@@ -224,7 +228,7 @@ fn describe_model(archive: Archive, part: Contribution, years: [Int]) -> ModelRe
     if run.labels.model == part.model { result.selects(run.id) != result.excludes(run.id) }
   }
 
-  ModelResponse {
+  ContributionResponse {
     name: part.model,
     run_limit: part.run_limit,
     forecasts: part.pairings.map(pairing => describe_forecast(pairing, years)),

@@ -9,7 +9,7 @@ import server/verbs { Verbs }
 import ./deletions
 import ./labels { Labels, Name }
 import ./paging { cursor_in, next_for }
-import ./query { read_query, read_upload_query }
+import ./query { read_query, read_query_without_body }
 import ./roles { check_role, Contributor, Role }
 import ./run_response { describe_run, RunResponse }
 import ./state { database, identity, max_runs, State, Upload }
@@ -50,7 +50,7 @@ fn receive(
   request: Request,
   query: Later<Labels>,
 ) {
-  labels = read_upload_query(request, query)
+  labels = read_query(request, query)
   attachments.receive(
     request,
     rules.caller(contributor.caller),
@@ -91,23 +91,23 @@ fn download(_: SignedIn<Text>, edit out: http.Stream, request: Request, id: Str)
 }
 
 type PageSize = Int where 1 <= it <= 1_000
-pub data Wanted { model: Name?, from: Text = "", limit: PageSize = 100 }
+pub data RunsQuery { model: Name?, from: Text = "", limit: PageSize = 100 }
 
-// An empty `model` is refused. Taken as left out, it would list everyone's runs.
-pub Wanted is http.Query { null_is_none = false }
+// An empty `model` is refused. Taken as no filter, it would list everyone's runs.
+pub RunsQuery is http.Query { null_is_none = false }
 
 data RunsResponse { runs: List<RunResponse>, next: Text? }
 RunsResponse is Json { writes_null = true }
 
 // Lists runs by model, version and start date.
-fn list(_: SignedIn<Text>, request: Request, query: Later<Wanted>) -> RunsResponse {
-  wanted = read_query(request, query)
-  start = cursor_in(wanted.model, wanted.from)
+fn list(_: SignedIn<Text>, request: Request, unread: Later<RunsQuery>) -> RunsResponse {
+  query = read_query_without_body(request, unread)
+  start = cursor_in(query.model, query.from)
   database.read(request, state => {
     var rows = state.uploads.all_by(it => it.identity)
-    if wanted.model is some(model) { rows = rows.under(model) }
-    page = rows.page(start, wanted.limit, (id, upload) => describe_run(id, upload))
-    RunsResponse { runs: page.items, next: page.next.map(cursor => next_for(wanted.model, cursor)) }
+    if query.model is some(model) { rows = rows.under(model) }
+    page = rows.page(start, query.limit, (id, upload) => describe_run(id, upload))
+    RunsResponse { runs: page.items, next: page.next.map(cursor => next_for(query.model, cursor)) }
   })
 }
 

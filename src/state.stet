@@ -8,7 +8,7 @@ import server/store
 import ./labels { earliest_year, Labels, Name }
 import ./roles { Role }
 
-// The most forecasts that a model may contribute to one outlook. 0 leaves the model out.
+// The most forecasts that a model may contribute to one outlook. With 0, it contributes nothing.
 pub type RunLimit = Int where 0 <= it <= 100
 
 pub data Model { run_limit: RunLimit }

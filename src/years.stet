@@ -17,7 +17,7 @@ pub type YearCount = Int where it >= 1
 // An outlook needs at least `min_years` years, all from `from_year` through `to_year`.
 pub data YearsWanted { min_years: YearCount, from_year: Int, to_year: Int }
 
-// Leaves out the years whose season hasn't ended, which a run of over a year can cover.
+// Drops the years whose season hasn't ended, which a run of over a year can cover.
 pub fn YearsWanted.in_the_past(self, season: Season, today: Date) -> YearsWanted {
   claim result.min_years == @min_years and result.from_year == @from_year
   claim every year: Int {
@@ -40,7 +40,7 @@ pub spec fn is_ascending(years: [Int]) -> Bool {
   }
 }
 
-// Some model that isn't left out has a forecast with hindcasts for all these years.
+// Some model whose limit is above 0 has a forecast with hindcasts for all these years.
 pub spec fn has_usable_forecast(archive: Archive, limits: [ModelLimit], years: [Int]) -> Bool {
   any run in archive.runs {
     may_contribute(archive, limits, run) and has_hindcasts(archive, run, years)

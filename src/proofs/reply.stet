@@ -6,7 +6,7 @@ proof fn shown_pairs_are_sound(
   archive: Archive,
   part: Contribution,
   years: [Int],
-  model: ModelResponse,
+  model: ContributionResponse,
 ) {
   require every run in archive.runs {
     state.uploads.row(run.id) is some(upload)
@@ -24,7 +24,7 @@ proof fn shown_pairs_are_sound(
   }
 }
 
-proof fn same_selection(models: [ModelResponse], parts: [Contribution]) {
+proof fn same_selection(models: [ContributionResponse], parts: [Contribution]) {
   require models.size == parts.size
   require every i in 0..models.size {
     every id: Text { models[i].selects(id) == uses_run(parts[i].pairings, id) }

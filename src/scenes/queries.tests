@@ -113,7 +113,7 @@ test "no parameter may be empty, except from and leave_out" {
       ("GET", "/outlook", fma_2026, field_names<outlook_request.OutlookQuery>),
       ("POST", "/issued", "name=x&{fma_2026}", field_names<issued.IssueQuery>),
       ("POST", "/runs", labels, field_names<Labels>),
-      ("GET", "/runs", "", field_names<runs.Wanted>),
+      ("GET", "/runs", "", field_names<runs.RunsQuery>),
     ] {
       for name in names {
         if name is "from" | "leave_out" { continue }

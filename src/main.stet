@@ -1,5 +1,17 @@
 // A service that assembles a seasonal outlook's input files from model runs. NOTES.md lists the
-// rules that must always hold, and README.md says how each one is checked.
+// rules that must always hold, and README.md says what is proved and what is only tested.
+//
+// The routes are in accounts, models, runs, outlook_route and issued. An outlook is made in these
+// steps, of which 2 to 5 use no port and are covered by claims:
+// 1. outlook_request checks the query, waits for a turn, and calls `reply.respond` in one read of
+//    the stored data. state has the tables, and state_rules says how they may change.
+// 2. stored reads the tables into plain values: each model's limit, and an Archive of the runs.
+// 3. archive says which of those runs is a forecast's hindcast for a year.
+// 4. outlook assembles the selection. years chooses the shared years, and pairing then chooses
+//    each model's forecasts and their hindcasts.
+// 5. reply, which drives 2 to 4, turns the selection into what the analyst gets, with a reason
+//    from exclusions for every other run.
+// 6. outlook_route sends that reply. Or else draft packs it, and issued saves it.
 
 import cores
 import settings
